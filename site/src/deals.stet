@@ -1,0 +1,64 @@
+// The cards, and the deals that a deck allows.
+
+pub type Card = Int where 1 <= it <= 9
+
+// The card in front of each player. Both are face down, so neither player sees either.
+pub data Deal { hare: Card, fox: Card }
+
+// What everyone knows about how the two cards compare.
+pub table Pairing | description: Str {
+  anything        | "Any two cards, even a pair"
+  different       | "The two cards differ"
+  hare_no_higher  | "Hare’s card is never the higher"
+  hare_lower      | "Hare’s card is always the lower"
+}
+
+pub fn Pairing.allows(self, deal: Deal) -> Bool {
+  match self {
+    :anything => true
+    :different => deal.hare != deal.fox
+    :hare_no_higher => deal.hare <= deal.fox
+    :hare_lower => deal.hare < deal.fox
+  }
+}
+
+pub data Deck { lowest: Card, highest: Card, pairing: Pairing }
+
+// Every deal that the deck allows, once each, in the grid's reading order.
+pub fn Deck.deals(self) -> List<Deal> {
+  claim every deal: Deal { result.has(deal) == @allows(deal) }
+  claim are_distinct(result)
+
+  var deals = List<Deal>()
+  for hare in @lowest..=@highest {
+    invariant every deal: Deal { deals.has(deal) == (@allows(deal) and deal.hare < hare) }
+    invariant are_distinct(deals)
+
+    for fox in @lowest..=@highest {
+      invariant every deal: Deal {
+        deals.has(deal)
+          == (@allows(deal) and (deal.hare < hare or (deal.hare == hare and deal.fox < fox)))
+      }
+
+      invariant are_distinct(deals)
+
+      deal = Deal { hare, fox }
+      if @pairing.allows(deal) { deals.push(deal) }
+    }
+  }
+
+  deals
+}
+
+pub spec fn are_distinct(deals: [Deal]) -> Bool {
+  every later in 0..deals.size {
+    every earlier in 0..later { deals[earlier] != deals[later] }
+  }
+}
+
+pub fn Deck.allows(self, deal: Deal) -> Bool {
+  @lowest <= deal.hare <= @highest and @lowest <= deal.fox <= @highest and @pairing.allows(deal)
+}
+
+// This is how a deal is written everywhere on the page, with Hare's card first.
+pub fn Deal.label(self) -> Text { "{@hare} & {@fox}" }
