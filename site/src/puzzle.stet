@@ -1,0 +1,69 @@
+// A puzzle is a deal, played out round by round until no other is possible.
+import ./deals { Deal, Deck }
+import ./knowledge { Briefing, Ears }
+
+// All that's public before the cards are dealt.
+pub data Setup { deck: Deck, briefing: Briefing }
+
+// The deals that were possible when a round began, what the ears did, and the deals that this left.
+pub data Round { before: List<Deal>, ears: Ears, after: List<Deal> }
+
+pub fn Round.rules_out(self, deal: Deal) -> Bool { @before.has(deal) and not @after.has(deal) }
+
+// Whether a round is what would really happen, if `truth` were dealt.
+pub spec fn is_honest(round: Round, briefing: Briefing, truth: Deal) -> Bool {
+  round.ears == briefing.ears(truth, round.before)
+    and round.after == briefing.survivors(round.before, round.ears)
+}
+
+pub type Puzzle {
+  pub readonly setup: Setup,
+  pub readonly truth: Deal,
+  pub readonly rounds: List<Round>,
+}
+  claim @rounds.size > 0
+  claim every round in @rounds { is_honest(round, @setup.briefing, @truth) }
+  // There's one public history. It starts from the whole deck, and each round goes on from the
+  // last.
+  claim @rounds[0].before == @setup.deck.deals()
+  claim every at in 1..@rounds.size { @rounds[at].before == @rounds[at - 1].after }
+  // The true deal is never ruled out, and it's the only one left after the final round.
+  claim every round in @rounds { round.before.has(@truth) and round.after.has(@truth) }
+  claim @rounds[@rounds.size - 1].after == [@truth]
+  // No round leaves the solver with nothing to cross out.
+  claim every round in @rounds { round.after.size < round.before.size }
+
+// Returns none if the deck doesn't allow this deal, or if the ears would never single it out.
+pub fn Puzzle.play_out(setup: Setup, truth: Deal) -> Puzzle? {
+  claim if result is some(puzzle) { puzzle.setup == setup and puzzle.truth == truth }
+
+  var remaining = setup.deck.deals(), rounds = List<Round>()
+  if not remaining.has(truth) { return none }
+  loop {
+    invariant remaining.has(truth)
+    invariant remaining
+      == (if rounds.is_empty() { setup.deck.deals() } else { rounds[rounds.size - 1].after })
+    invariant rounds.is_empty() or rounds[0].before == setup.deck.deals()
+    invariant every at in 1..rounds.size { rounds[at].before == rounds[at - 1].after }
+    invariant every round in rounds {
+      is_honest(round, setup.briefing, truth)
+        and round.before.has(truth)
+        and round.after.has(truth)
+        and round.after.size < round.before.size
+    }
+
+    ears = setup.briefing.ears(truth, remaining)
+    after = setup.briefing.survivors(remaining, ears)
+
+    // A round that rules nothing out would be repeated for ever.
+    if after.size == remaining.size { return none }
+    rounds.push(Round { before: remaining, ears, after })
+    if after.size == 1 { return Puzzle { setup, truth, rounds } }
+    remaining = after
+  }
+}
+
+// The position of the round that rules a deal out. It's none for the true deal.
+pub fn Puzzle.round_against(self, deal: Deal) -> Size? {
+  @rounds.find_where(round => round.rules_out(deal))
+}

@@ -1,0 +1,67 @@
+import ./deals { Card, Pairing }
+
+const sum_and_product = Setup {
+  deck: Deck { lowest: 1, highest: 9, pairing: :hare_no_higher },
+  briefing: Briefing { hare: :sum, fox: :product },
+}
+
+test "the classic puzzle has eight still rounds, and then Fox knows that it's 2 and 8" {
+  puzzle = Puzzle.play_out(sum_and_product, Deal { hare: 2, fox: 8 }) else panic("it has no end")
+  expect puzzle.rounds.map(round => round.after.size) == [18, 15, 14, 13, 12, 11, 10, 9, 1]
+  expect puzzle.rounds[..8].all(round => round.ears == Ears { hare: false, fox: false })
+  expect puzzle.rounds[8].ears == Ears { hare: false, fox: true }
+  expect puzzle.round_against(Deal { hare: 4, fox: 4 }) == 7
+  expect puzzle.round_against(puzzle.truth) is none
+}
+
+test "a deal that the solver could never single out isn't a puzzle" {
+  // Fox knows 5 & 7 at once, but he'd know many others just as soon.
+  expect Puzzle.play_out(sum_and_product, Deal { hare: 5, fox: 7 }) is none
+}
+
+test "a deal that the deck doesn't allow isn't a puzzle" {
+  expect Puzzle.play_out(sum_and_product, Deal { hare: 8, fox: 2 }) is none
+}
+
+// This model follows the players and not the grid. A player is certain in a round if no other deal
+// gives them the same number and the same ears in every earlier round. It returns the ears that
+// each deal would show, round after round.
+fn histories(setup: Setup, round_count: Int) -> Map<Deal, List<Ears>> {
+  var shown = Map.of(setup.deck.deals(), deal => (deal, List<Ears>()))
+  for _ in 0..round_count {
+    earlier = copy shown
+    for deal, history in earlier {
+      var certain = List<Bool>()
+      for fact in [setup.briefing.hare, setup.briefing.fox] {
+        certain.push(
+          earlier.all(
+            (other, its_history) => other == deal
+              or fact.of(other) != fact.of(deal)
+              or its_history != history
+          )
+        )
+      }
+
+      shown[deal] = history + [Ears { hare: certain[0], fox: certain[1] }]
+    }
+  }
+
+  shown
+}
+
+test "the puzzles are just the deals whose history no other deal shares" (
+  briefing: Briefing,
+  pairing: Pairing,
+  highest: Card,
+) {
+  set_time_limit(120s)
+  setup = Setup { deck: Deck { lowest: 1, highest: max(highest, 3), pairing }, briefing }
+  shown = histories(setup, 12)
+  for deal, history in shown {
+    found = Puzzle.play_out(setup, deal)
+    expect (found is not none) == (shown.count((_, other) => other == history) == 1)
+    if found is some(puzzle) {
+      expect puzzle.rounds.map(round => round.ears) == history[..puzzle.rounds.size]
+    }
+  }
+}
