@@ -1,0 +1,113 @@
+// How far the solver has got with a puzzle.
+import ./deals { Deal }
+import ./puzzle { Puzzle, Round }
+
+// What a check of the solver's crosses finds. `missed` deals should have been crossed out, and
+// `mistaken` ones shouldn't.
+pub type Verdict = blank | wrong(missed: Int, mistaken: Int) | right
+
+pub type Attempt {
+  pub readonly puzzle: Puzzle,
+  pub readonly rounds_done: Size,
+  // These are this round's crosses. They're in pencil, so they don't change what the players know.
+  pub readonly crossed: List<Deal>,
+  pub readonly has_slipped: Bool,
+  pub readonly has_had_hint: Bool,
+}
+  claim @rounds_done <= @puzzle.rounds.size
+  claim every deal in @crossed { not @is_solved() and @standing().has(deal) }
+
+pub fn Attempt.new(puzzle: Puzzle) -> Attempt {
+  Attempt { puzzle, rounds_done: 0, crossed: [], has_slipped: false, has_had_hint: false }
+}
+
+pub fn Attempt.is_solved(self) -> Bool { @rounds_done == @puzzle.rounds.size }
+
+// The position of the round that's being played, or of the final one once the puzzle is solved.
+pub fn Attempt.round_at(self) -> Size { min(@rounds_done, @puzzle.rounds.size - 1) }
+
+pub fn Attempt.round(self) -> read Round { @puzzle.rounds[@round_at()] }
+
+// The deals that no finished round has ruled out.
+pub fn Attempt.standing(self) -> [Deal] {
+  if @is_solved() { @round().after } else { @round().before }
+}
+
+// Whatever the solver does, the true deal stays on the grid, and in the end it's alone there.
+pub proof fn the_truth_is_left(attempt: Attempt) {
+  claim attempt.standing().has(attempt.puzzle.truth)
+  claim if attempt.is_solved() { attempt.standing() == [attempt.puzzle.truth] }
+}
+
+// Replaces this round's crosses, leaving out any deal that isn't in play.
+pub fn Attempt.set_crosses(edit self, wanted: [Deal]) {
+  claim identical(self, Attempt { ..old self, crossed: @crossed })
+  claim every deal: Deal {
+    @crossed.has(deal) == (wanted.has(deal) and @standing().has(deal) and not @is_solved())
+  }
+
+  if @is_solved() { return }
+  @crossed = @standing().filter(deal => wanted.has(deal))
+}
+
+pub fn Attempt.mark(edit self, deals: [Deal], is_crossed: Bool) {
+  @set_crosses(
+    if is_crossed { @crossed + deals } else { @crossed.filter(deal => not deals.has(deal)) }
+  )
+}
+
+pub fn Attempt.invert(edit self) {
+  @set_crosses(@standing().filter(deal => not @crossed.has(deal)))
+}
+
+pub fn Attempt.note_hint(edit self) {
+  if not @is_solved() { @has_had_hint = true }
+}
+
+// The deals that this round rules out, but that aren't crossed out.
+pub fn Attempt.missed(self) -> List<Deal> {
+  @round().before.filter(deal => @round().rules_out(deal) and not @crossed.has(deal))
+}
+
+// The deals that are crossed out, but that this round leaves possible.
+pub fn Attempt.mistaken(self) -> List<Deal> { @crossed.filter(deal => @round().after.has(deal)) }
+
+// Whether the crosses are on just the deals that would have made the ears do something else.
+pub spec fn are_crosses_right(attempt: Attempt) -> Bool {
+  round = attempt.round()
+  every deal in round.before {
+    attempt.crossed.has(deal)
+      == (attempt.puzzle.setup.briefing.ears(deal, round.before) != round.ears)
+  }
+}
+
+// Finishes the round if its crosses are right. A check with no crosses at all isn't a slip, since
+// the second half of a double click would be one.
+pub fn Attempt.check(edit self) -> Verdict {
+  claim (result == :right) == (not (old @crossed).is_empty() and are_crosses_right(old self))
+  claim @rounds_done == old @rounds_done + (if result == :right { 1 } else { 0 })
+  claim if result == :right {
+    not (old @crossed).has(@puzzle.truth)
+  } else {
+    @crossed == old @crossed
+  }
+
+  claim identical(@puzzle, old @puzzle)
+
+  if @crossed.is_empty() { return :blank }
+  wrong = @missed() + @mistaken()
+  if wrong.first() is some(deal) {
+    prove @round().before.has(deal) and @crossed.has(deal) == @round().after.has(deal)
+    @has_slipped = true
+    return :wrong(@missed().size, @mistaken().size)
+  }
+
+  @crossed = []
+  @rounds_done += 1
+  :right
+}
+
+// There's a star for solving the puzzle, one for passing every check, and one for taking no hint.
+pub fn Attempt.stars(self) -> Int {
+  if @is_solved() { 3 - Int(@has_slipped) - Int(@has_had_hint) } else { 0 }
+}
