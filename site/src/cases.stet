@@ -57,7 +57,7 @@ pub const all: List<Case> = [
   },
   Case {
     title: "Dead of night",
-    lesson: "The candle burns down, and the grid comes apart from both ends.",
+    lesson: "Don’t sit waiting for a twitch. There may never be one.",
     puzzle: dealt(:last_digit, :sum, :hare_no_higher, (2, 6), (3, 4)),
   },
   Case {

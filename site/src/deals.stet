@@ -62,3 +62,16 @@ pub fn Deck.allows(self, deal: Deal) -> Bool {
 
 // This is how a deal is written everywhere on the page, with Hare's card first.
 pub fn Deal.label(self) -> Text { "{@hare} & {@fox}" }
+
+// The cards that each player may have, from the lowest up.
+pub fn Deck.hare_cards(self) -> List<Card> { in_order(@deals().map(deal => deal.hare)) }
+pub fn Deck.fox_cards(self) -> List<Card> { in_order(@deals().map(deal => deal.fox)) }
+
+fn in_order(cards: [Card]) -> List<Card> {
+  var distinct = List<Card>()
+  for card in cards.sorted() {
+    if distinct.last() != card { distinct.push(card) }
+  }
+
+  distinct
+}

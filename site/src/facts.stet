@@ -36,3 +36,6 @@ fn least_common_multiple(first: Card, second: Card) -> Int {
 
   first * second
 }
+
+// Gives the fact with its number, as in "sum 5".
+pub fn Fact.phrase(self, deal: Deal) -> Text { "{@noun} {@of(deal)}" }

@@ -1,0 +1,103 @@
+/* Everything is sized from --cell, which is the most that fits both the pad and the window. */
+.board {
+  --edge: clamp(2.6rem, 10cqw, 3.9rem);
+  --cell: min(
+    (100cqw - var(--edge)) / var(--columns),
+    max(100dvh - 21rem, 20rem) / var(--rows),
+    10rem
+  );
+  display: grid;
+  grid-template: var(--edge) auto / var(--edge) auto;
+  justify-content: center;
+  user-select: none;
+}
+
+.hare { --own: var(--hare-ink); }
+.fox { --own: var(--fox-ink); }
+
+.axis { display: flex; align-items: center; justify-content: space-between; color: var(--own); }
+.axis.fox { grid-area: 1 / 2; flex-direction: column; padding-bottom: 0.3rem; }
+.axis.hare { grid-area: 2 / 1; padding-right: 0.4rem; }
+.axis-title { font: 600 0.7rem/1 var(--font-sans); letter-spacing: 0.1em; text-transform: uppercase; }
+.hare .axis-title { writing-mode: vertical-rl; text-orientation: sideways; rotate: 180deg; }
+.axis-cards { display: grid; place-items: center; }
+.fox .axis-cards { grid-auto-flow: column; grid-auto-columns: var(--cell); }
+.hare .axis-cards { grid-auto-rows: var(--cell); }
+
+.axis-card {
+  display: grid;
+  place-items: center;
+  width: calc(var(--edge) * 0.44);
+  height: calc(var(--edge) * 0.6);
+  border: 1.5px solid;
+  border-radius: 4px;
+  background: #fffdf7;
+  font: 700 calc(var(--edge) * 0.32) / 1 var(--font-figures);
+  transition: background 0.12s, color 0.12s;
+}
+.axis-card.lit { border-color: var(--own); background: var(--own); color: white; }
+
+.cells {
+  grid-area: 2 / 2;
+  position: relative;
+  isolation: isolate;
+  display: grid;
+  grid-template-columns: repeat(var(--columns), var(--cell));
+  grid-auto-rows: var(--cell);
+}
+
+.cell, .void { margin: calc(var(--cell) * 0.025); border-radius: calc(var(--cell) * 0.11); }
+.void { background: radial-gradient(circle, var(--rule) 1.5px, transparent 2px); }
+
+.cell {
+  position: relative;
+  width: auto;
+  min-width: 0;
+  min-height: 0;
+  padding: 0;
+  background: linear-gradient(135deg, var(--hare-wash) 50%, var(--fox-wash) 50%);
+  box-shadow: inset 0 0 0 1px #0000001a;
+  opacity: 1;
+  cursor: pointer;
+  touch-action: manipulation;
+}
+.cell:focus-visible { outline: 3px solid var(--ink); outline-offset: -1px; }
+.cell.crossed { background: #e7dfcc; }
+.cell.gone { background: #efe6d1; box-shadow: none; cursor: default; }
+.cell.found { background: var(--gold); box-shadow: 0 0 0 3px #fff8, 0 0 24px var(--gold); cursor: default; }
+@media (hover: hover) {
+  .cell:is(.open, .crossed):hover { box-shadow: inset 0 0 0 2px var(--ink); }
+}
+
+.bead, .caption, .fell-in { position: absolute; z-index: 3; translate: -50% -50%; line-height: 1; }
+.bead {
+  display: grid;
+  place-items: center;
+  width: calc(var(--cell) * 0.44);
+  height: calc(var(--cell) * 0.44);
+  border-radius: 50%;
+  color: var(--own);
+  font: 700 calc(var(--cell) * 0.29) / 1 var(--font-figures);
+}
+.bead.hare { inset: 30% auto auto 30%; }
+.bead.fox { inset: 70% auto auto 70%; }
+/* A crossed deal counts until the round is over, so a halo keeps its numbers legible. */
+.crossed :is(.bead, .caption) { paint-order: stroke; -webkit-text-stroke: 0.22em #e7dfcc; }
+.dense .bead { font-size: max(var(--cell) * 0.31, 0.75rem); }
+
+.caption { display: none; color: var(--own); font-size: max(var(--cell) * 0.085, 0.55rem); translate: none; }
+.caption.hare { inset: 6% auto auto 8%; }
+.caption.fox { inset: auto 8% 6% auto; }
+.roomy .caption { display: block; }
+.roomy .bead { width: calc(var(--cell) * 0.3); height: calc(var(--cell) * 0.3); font-size: calc(var(--cell) * 0.22); }
+
+.fell-in { inset: auto 7% 7% auto; translate: none; color: #7a6d52; font-size: max(var(--cell) * 0.13, 0.6rem); }
+
+.cross { position: absolute; z-index: 2; inset: 0; width: 100%; height: 100%; pointer-events: none; }
+.cross path { fill: none; stroke: var(--pencil); stroke-width: 4; stroke-linecap: round; }
+.crossed .cross path { opacity: 0.6; stroke-dasharray: 1 2; animation: pencil 0.11s backwards; }
+.crossed .cross path + path { animation-delay: 0.09s; }
+.gone .cross { scale: 0.6; transition: scale 0.4s; }
+.gone .cross path { stroke: #cbbf9f; transition: stroke 0.4s; }
+
+@keyframes pencil { from { stroke-dashoffset: 1.1; } }

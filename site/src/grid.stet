@@ -1,0 +1,103 @@
+// The grid of deals, with a row for each card that Hare may have and a column for each of Fox's.
+import ./deals { Card, Deal }
+import ./game { game }
+import ./knowledge { Player }
+
+type Standing = open | crossed | gone | found
+
+pub view Grid(game: game) {
+  live deck = game.attempt.puzzle.setup.deck
+  live rows = @deck.hare_cards()
+  live columns = @deck.fox_cards()
+
+  <div
+    class="board"
+    class.roomy={@columns.size <= 4}
+    class.dense={@columns.size > 6}
+    style.--rows={@rows.size}
+    style.--columns={@columns.size}
+  >
+    <Axis player={:fox} cards={@columns} lit={game.pointed?.fox}/>
+    <Axis player={:hare} cards={@rows} lit={game.pointed?.hare}/>
+    <div
+      class="cells"
+      role="group"
+      aria-label="Possible deals"
+      on.pointerleave={game.point_at(none)}
+    >
+      for hare in @rows {
+        for fox in @columns {
+          deal = Deal { hare, fox }
+          if @deck.allows(deal) {
+            <Cell game={game} deal={deal}/>
+          } else {
+            <div class="void" on.pointerenter={game.point_at(none)}></div>
+          }
+        }
+      }
+    </div>
+  </div>
+}
+
+view Axis(player: Player, cards: [Card], lit: Card?) {
+  <div class="axis {player.name}" aria-hidden="true">
+    <span class="axis-title">"{player.title}’s card"</span>
+    <div class="axis-cards">
+      for card in cards {
+        <span class="axis-card" class.lit={lit == card}>"{card}"</span>
+      }
+    </div>
+  </div>
+}
+
+view Cell(game: game, deal: Deal) {
+  live standing: Standing = if not game.attempt.standing().has(deal) {
+    :gone
+  } else if game.attempt.is_solved() {
+    :found
+  } else if game.attempt.crossed.has(deal) {
+    :crossed
+  } else {
+    :open
+  }
+
+  live is_in_play = @standing is :open | :crossed
+  live fell_in = if @standing == :gone {
+    game.attempt.puzzle.round_against(deal).map(at => at + 1)
+  } else {
+    none
+  }
+
+  live description = match @fell_in {
+    some(round) => "ruled out in round {round}"
+    none => Player.all.map(player => game.briefing.fact(player).phrase(deal)).join(", ")
+  }
+
+  <button
+    class="plain cell {@standing.name}"
+    data-deal={deal.label()}
+    aria-label="{deal.label()}: {@description}"
+    aria-pressed={if @is_in_play { some(@standing == :crossed) } else { none }}
+    aria-disabled={not @is_in_play}
+    on.click={if @is_in_play { game.toggle(deal) }}
+    on.pointerenter={game.point_at(deal)}
+    on.focus={game.point_at(deal)}
+    on.blur={game.point_at(none)}
+  >
+    if @fell_in is some(round) {
+      <span class="fell-in">"{round}"</span>
+    } else {
+      for player in Player.all {
+        fact = game.briefing.fact(player)
+        <span class="bead {player.name}">"{fact.of(deal)}"</span>
+        <span class="caption {player.name}">{fact.noun}</span>
+      }
+    }
+    if @standing is :crossed | :gone {
+      <svg class="cross" viewBox="0 0 100 100">
+        <path pathLength="1" d="M 17 15 Q 47 52 85 83"/>
+        <path pathLength="1" d="M 83 16 Q 52 45 16 86"/>
+      </svg>
+    }
+  </button>
+}

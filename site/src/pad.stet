@@ -1,0 +1,31 @@
+// The solver's pad of paper, which has the grid and the buttons that work on it.
+import icons { Icon }
+import ./game { game }
+import ./grid { Grid }
+import ./wording
+
+pub view Pad(game: game) {
+  <section class="pad light" aria-label="Your notes">
+    <header>
+      <p class="deck">{wording.deck(game.attempt.puzzle.setup.deck)}</p>
+      <p class="tally">{wording.tally(game.attempt)}</p>
+    </header>
+    <Grid game={game}/>
+    <p class="verdict" class.wrong={game.verdict is some(:wrong(_, _))} role="status">
+      if game.verdict is some(verdict) { {wording.verdict(verdict, game.attempt)} }
+    </p>
+    if not game.attempt.is_solved() { <Tools game={game}/> }
+  </section>
+}
+
+view Tools(game: game) {
+  live is_final = game.attempt.rounds_done + 1 == game.attempt.puzzle.rounds.size
+
+  <footer>
+    <button class="ghost" on.click={game.invert()}><Icon name={icons.contrast}/>"Invert"</button>
+    <button class="primary" on.click={game.check()}>
+      if @is_final { "Turn the cards over" } else { "Next round" }
+      <Icon name={icons.arrow_right}/>
+    </button>
+  </footer>
+}

@@ -1,0 +1,32 @@
+// The steps and questions that the page tests share.
+import test_tabs { BrowserTab, css }
+
+pub fn cell(label: Str) -> Text { css(".cell[data-deal='{label}']") }
+
+pub fn click_cells(tab: BrowserTab, labels: [Str]) {
+  for label in labels { tab.click(cell(label)) }
+}
+
+// The deals whose cells have this class, in the grid's reading order.
+pub fn cells_that_are(tab: BrowserTab, class: Str) -> List<Text> {
+  var found = List<Text>()
+  for hare in 1..=9 {
+    for fox in 1..=9 {
+      label = "{hare} & {fox}"
+      if tab.count(css(".cell.{class}[data-deal='{label}']")) > 0 { found.push(label) }
+    }
+  }
+
+  found
+}
+
+pub fn finish_first_round(tab: BrowserTab) {
+  click_cells(tab, ["1 & 1", "1 & 3", "2 & 2"])
+  tab.click("Next round")
+}
+
+pub fn solve_first_case(tab: BrowserTab) {
+  finish_first_round(tab)
+  click_cells(tab, ["2 & 3", "3 & 3"])
+  tab.click("Turn the cards over")
+}
