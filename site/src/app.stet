@@ -1,11 +1,15 @@
+import widgets/tooltips { Tooltips }
 import ./cases { Case }
 import ./game { game }
 import ./pad { Pad }
+import ./rounds { Rounds }
+import ./scene { Scene }
 
 view Page() {
   <div class="app dark">
     <header class="masthead"><h1>"The Twitching Ear"</h1></header>
     <Table case={cases.all[0]}/>
+    <Tooltips/>
   </div>
 }
 
@@ -18,6 +22,8 @@ view Table(case: Case) {
         <h2>{case.title}</h2>
         <p>{case.lesson}</p>
       </hgroup>
+      <Scene game={@current}/>
+      <Rounds attempt={@current.attempt}/>
     </div>
     <Pad game={@current}/>
   </main>

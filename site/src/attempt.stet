@@ -1,5 +1,6 @@
 // How far the solver has got with a puzzle.
 import ./deals { Deal }
+import ./knowledge { Ears }
 import ./puzzle { Puzzle, Round }
 
 // What a check of the solver's crosses finds. `missed` deals should have been crossed out, and
@@ -31,6 +32,13 @@ pub fn Attempt.round(self) -> read Round { @puzzle.rounds[@round_at()] }
 // The deals that no finished round has ruled out.
 pub fn Attempt.standing(self) -> [Deal] {
   if @is_solved() { @round().after } else { @round().before }
+}
+
+// What the ears are doing now. Once one deal is left, both players are certain of it.
+pub fn Attempt.ears(self) -> Ears {
+  claim result == @puzzle.setup.briefing.ears(@puzzle.truth, @standing())
+
+  if @is_solved() { Ears { hare: true, fox: true } } else { @round().ears }
 }
 
 // Whatever the solver does, the true deal stays on the grid, and in the end it's alone there.

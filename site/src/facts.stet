@@ -1,16 +1,16 @@
 // The facts about a deal that a player can be told.
 import ./deals { Card, Deal }
 
-pub table Fact | noun: Str        | meaning: Str {
-  sum          | "sum"            | "the two cards added"
-  product      | "product"        | "the two cards multiplied"
-  gap          | "gap"            | "the higher card minus the lower"
-  higher       | "higher card"    | "but not whose it is"
-  lower        | "lower card"     | "but not whose it is"
-  last_digit   | "last digit"     | "of the two cards multiplied"
-  score        | "score"          | "twice Hare’s card, plus Fox’s"
-  remainder    | "remainder"      | "of Fox’s card divided by Hare’s"
-  multiple     | "first multiple" | "the least number both cards divide"
+pub table Fact | noun: Str     | meaning: Str {
+  sum          | "sum"         | "the two cards added"
+  product      | "product"     | "the two cards multiplied"
+  gap          | "gap"         | "the higher card minus the lower"
+  higher       | "higher card" | "but not whose it is"
+  lower        | "lower card"  | "but not whose it is"
+  last_digit   | "last digit"  | "of the two cards multiplied"
+  score        | "score"       | "twice Hare’s card, plus Fox’s"
+  remainder    | "remainder"   | "of Fox’s card divided by Hare’s"
+  multiple     | "multiple"    | "the least that both cards divide"
 }
 
 // The number that a player hears, if they're told this fact about this deal.

@@ -14,6 +14,13 @@ pub helper game(puzzle: Puzzle) {
 
   pub live briefing = puzzle.setup.briefing
 
+  // A deal that has gone can be pointed at, but no longer supposed.
+  pub live supposed = if @pointed is some(deal) and @attempt.standing().has(deal) {
+    @pointed
+  } else {
+    none
+  }
+
   pub fn point_at(deal: Deal?) { @pointed = deal }
 
   pub fn toggle(deal: Deal) {

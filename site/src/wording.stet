@@ -1,6 +1,7 @@
 // The sentences that the page builds from a puzzle.
 import ./attempt { Attempt, Verdict }
 import ./deals { Deck }
+import ./knowledge { Ears, Player }
 
 pub fn deck(deck: Deck) -> Text {
   "Cards run from {deck.lowest} to {deck.highest}. {deck.pairing.description}."
@@ -27,3 +28,9 @@ pub fn verdict(verdict: Verdict, attempt: Attempt) -> Text {
 fn still_possible(count: Int) -> Text {
   "{count.with_noun("deal that’s", "deals that are")} still possible"
 }
+
+pub fn tell(player: Player, ears: Ears) -> Text {
+  "{player.title}’s ear {if ears.twitches(player) { "twitches" } else { "is still" }}"
+}
+
+pub fn tells(ears: Ears) -> Text { "{tell(:hare, ears)}, and {tell(:fox, ears)}" }

@@ -1,0 +1,25 @@
+.rounds { display: flex; flex-wrap: wrap; align-items: center; justify-content: space-between; gap: 0.3rem 1rem; }
+h3 { margin: 0; font-size: 1.25rem; }
+ol { display: flex; gap: 0.25rem; margin: 0; padding: 0; list-style: none; }
+
+li {
+  display: grid;
+  place-items: center;
+  width: 2.15rem;
+  height: 1.9rem;
+  margin: 0;
+  border: 1px dashed #ffffff38;
+  border-radius: 7px;
+  color: var(--mist);
+  font-size: 0.75rem;
+}
+li:has(svg) { border: 1px solid transparent; background: #ffffff12; }
+li[aria-current] { border-color: var(--gold); }
+svg { width: 100%; height: 100%; }
+
+.ear { fill: none; stroke-width: 1.4; stroke-linejoin: round; transform-box: fill-box; transform-origin: bottom; }
+.hare { stroke: var(--hare-glow); }
+.fox { stroke: var(--fox-glow); }
+.twitching { fill: var(--gold); stroke: var(--gold); }
+.hare.twitching { rotate: -18deg; }
+.fox.twitching { rotate: 18deg; }

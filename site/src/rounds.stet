@@ -1,0 +1,40 @@
+// The public history, which is what each ear has done in each round so far.
+import ./attempt { Attempt }
+import ./knowledge { Player }
+import ./wording
+
+pub view Rounds(attempt: Attempt) {
+  live count = attempt.puzzle.rounds.size
+
+  <div class="rounds">
+    <h3 aria-live="polite">
+      if attempt.is_solved() { "Solved" } else { "Round {attempt.rounds_done + 1} of {@count}" }
+    </h3>
+    <ol aria-label="Rounds">
+      for at, round in attempt.puzzle.rounds key at {
+        <li aria-current={if at == attempt.rounds_done { "step" }}>
+          // What the ears will do in a later round is never put on the page.
+          if at <= attempt.rounds_done {
+            label = "Round {at + 1}: {wording.tells(round.ears)}"
+            <svg viewBox="0 0 36 30" role="img" aria-label={label} data-tip={label}>
+              for player in Player.all {
+                <Ear player={player} is_twitching={round.ears.twitches(player)}/>
+              }
+            </svg>
+          } else {
+            "{at + 1}"
+          }
+        </li>
+      }
+    </ol>
+  </div>
+}
+
+view Ear(player: Player, is_twitching: Bool) {
+  <g class="ear {player.name}" class.twitching={is_twitching}>
+    match player {
+      :hare => <path d="M 10 25 C 6 18 7 10 11.5 5 C 16 10 17 18 13 25 Z"/>
+      :fox => <path d="M 19 25 C 19 18 21 13 24.5 9 C 28 13 30 18 30 25 Z"/>
+    }
+  </g>
+}

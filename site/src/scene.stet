@@ -1,0 +1,107 @@
+// The card table, where the solver watches the ears.
+import ./animals { Fox, Hare }
+import ./deals { Card, Deal }
+import ./facts { Fact }
+import ./game { game }
+import ./knowledge { Player }
+import ./wording
+
+pub view Scene(game: game) {
+  live is_solved = game.attempt.is_solved()
+  live ears = game.attempt.ears()
+
+  // The table tries on the deal that's pointed at. It shows the true one only at the end.
+  live shown: Deal? = if @is_solved { some(game.attempt.puzzle.truth) } else { game.supposed }
+
+  <figure class="scene" class.solved={@is_solved}>
+    <svg viewBox="0 0 560 300" role="img" aria-label="Hare and Fox at a card table">
+      <Room/>
+      // The key makes each round's twitch begin afresh.
+      <g key={game.attempt.rounds_done}>
+        <g transform="translate(104 152)">
+          <Hare is_twitching={@ears.hare} is_pleased={@is_solved}/>
+        </g>
+        <g transform="translate(455 156)">
+          <Fox is_twitching={@ears.fox} is_pleased={@is_solved}/>
+        </g>
+      </g>
+      <Tabletop/>
+      <Thought player={:hare} fact={game.briefing.hare} deal={@shown} is_known={@is_solved}/>
+      <Thought player={:fox} fact={game.briefing.fox} deal={@shown} is_known={@is_solved}/>
+      <g transform="translate(212 247) rotate(-7)">
+        <PlayingCard player={:hare} card={@shown?.hare} is_face_up={@is_solved}/>
+      </g>
+      <g transform="translate(348 247) rotate(6)">
+        <PlayingCard player={:fox} card={@shown?.fox} is_face_up={@is_solved}/>
+      </g>
+    </svg>
+    <figcaption>
+      for player in Player.all {
+        fact = game.briefing.fact(player)
+        <div class="seat {player.name}">
+          <p class="told">
+            "{player.title} is told the " <b>{fact.noun}</b> <small>{fact.meaning}</small>
+          </p>
+          <p class="tell" class.twitching={@ears.twitches(player)} key={game.attempt.rounds_done}>
+            {wording.tell(player, @ears)}
+          </p>
+        </div>
+      }
+    </figcaption>
+  </figure>
+}
+
+view Room() {
+  <defs>
+    <radialGradient id="candlelight">
+      <stop offset="0" stop-color="#f3c55b" stop-opacity="0.5"/>
+      <stop offset="0.45" stop-color="#c98f3a" stop-opacity="0.16"/>
+      <stop offset="1" stop-color="#c98f3a" stop-opacity="0"/>
+    </radialGradient>
+  </defs>
+  <circle class="glow" cx="280" cy="190" r="290" fill="url(#candlelight)"/>
+}
+
+view Tabletop() {
+  <ellipse class="rim" cx="280" cy="330" rx="400" ry="92"/>
+  <ellipse class="baize" cx="280" cy="338" rx="396" ry="92"/>
+  <g class="paws hare">
+    <ellipse cx="84" cy="262" rx="19" ry="12"/><ellipse cx="134" cy="256" rx="19" ry="12"/>
+  </g>
+  <g class="paws fox">
+    <ellipse cx="429" cy="256" rx="19" ry="12"/><ellipse cx="479" cy="262" rx="19" ry="12"/>
+  </g>
+  <ellipse class="brass" cx="280" cy="256" rx="20" ry="6"/>
+  <rect class="wax" x="272" y="206" width="16" height="50" rx="3"/>
+  <path class="flame" d="M 280 176 C 291 191 289 203 280 203 C 271 203 269 191 280 176 Z"/>
+}
+
+// The number that a player has heard is a secret, unless there's a deal to try on.
+view Thought(player: Player, fact: Fact, deal: Deal?, is_known: Bool) {
+  live side = if player == :hare { -1 } else { 1 }
+
+  <g class="thought {player.name}" transform="translate({280 + @side * 58} 72)">
+    <circle cx={@side * 46} cy="50" r="6"/>
+    <circle cx={@side * 58} cy="63" r="3.5"/>
+    <rect x="-52" y="-38" width="104" height="76" rx="26"/>
+    <text class="noun" y="-14">{fact.noun}</text>
+    <text class="number" y="24">
+      if deal is some(tried) { "{fact.of(tried)}" }
+      if not is_known { "?" }
+    </text>
+  </g>
+}
+
+view PlayingCard(player: Player, card: Card?, is_face_up: Bool) {
+  <g class="playing-card {player.name}" class.face-up={is_face_up}>
+    <rect class="stock" x="-29" y="-40" width="58" height="80" rx="6"/>
+    <rect class="panel" x="-24" y="-35" width="48" height="70" rx="3"/>
+    if card is some(number) {
+      <text y="13">
+        if is_face_up { "{number}" } else { "{number}?" }
+      </text>
+    } else {
+      <path class="ornament" d="M 0 -26 L 17 0 L 0 26 L -17 0 Z M 0 -13 L 8.5 0 L 0 13 L -8.5 0 Z"/>
+    }
+  </g>
+}
