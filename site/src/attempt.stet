@@ -81,18 +81,17 @@ pub fn Attempt.missed(self) -> List<Deal> {
 pub fn Attempt.mistaken(self) -> List<Deal> { @crossed.filter(deal => @round().after.has(deal)) }
 
 // Whether the crosses are on just the deals that would have made the ears do something else.
-pub spec fn are_crosses_right(attempt: Attempt) -> Bool {
-  round = attempt.round()
+pub spec fn Attempt.are_crosses_right(self) -> Bool {
+  round = @round()
   every deal in round.before {
-    attempt.crossed.has(deal)
-      == (attempt.puzzle.setup.briefing.ears(deal, round.before) != round.ears)
+    @crossed.has(deal) == (@puzzle.setup.briefing.ears(deal, round.before) != round.ears)
   }
 }
 
 // Finishes the round if its crosses are right. A check with no crosses at all isn't a slip, since
 // the second half of a double click would be one.
 pub fn Attempt.check(edit self) -> Verdict {
-  claim (result == :right) == (not (old @crossed).is_empty() and are_crosses_right(old self))
+  claim (result == :right) == (not (old @crossed).is_empty() and (old self).are_crosses_right())
   claim @rounds_done == old @rounds_done + (if result == :right { 1 } else { 0 })
   claim if result == :right {
     not (old @crossed).has(@puzzle.truth)
