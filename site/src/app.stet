@@ -1,8 +1,8 @@
 import widgets/tooltips { Tooltips }
 import ./cases { Case }
+import ./coach { Coach }
 import ./game { game }
 import ./pad { Pad }
-import ./rounds { Rounds }
 import ./scene { Scene }
 
 view Page() {
@@ -23,7 +23,7 @@ view Table(case: Case) {
         <p>{case.lesson}</p>
       </hgroup>
       <Scene game={@current}/>
-      <Rounds attempt={@current.attempt}/>
+      if not @current.attempt.is_solved() { <Coach game={@current} is_guided={case.is_guided}/> }
     </div>
     <Pad game={@current}/>
   </main>

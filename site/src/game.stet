@@ -1,37 +1,64 @@
 // The state of the puzzle that's on the screen.
 import ./attempt { Attempt, Verdict }
 import ./deals { Deal }
+import ./hints { Nudge }
+import ./knowledge { Player }
 import ./puzzle { Puzzle }
 
 pub helper game(puzzle: Puzzle) {
   pub var attempt = Attempt(puzzle)
 
-  // What the latest check found. It's dropped as soon as a cross changes.
+  // These two are about the crosses as they were, so they're dropped as soon as one changes.
   pub var verdict: Verdict? = none
+  pub var nudge: Nudge? = none
+
+  // The player whose view of the grid is shown.
+  pub var lens: Player? = none
 
   // The deal that the pointer or the focus is on.
   pub var pointed: Deal? = none
 
   pub live briefing = puzzle.setup.briefing
+  pub live nudged: Deal? = @nudge?.deal()
 
-  // A deal that has gone can be pointed at, but no longer supposed.
-  pub live supposed = if @pointed is some(deal) and @attempt.standing().has(deal) {
-    @pointed
-  } else {
-    none
+  // The deal whose lookalikes are shown. One that has gone can be pointed at, but not supposed.
+  pub live supposed: Deal? = match @pointed {
+    _ if @attempt.is_solved() => none
+    some(deal) if @attempt.standing().has(deal) => deal
+    else => @nudged
   }
 
   pub fn point_at(deal: Deal?) { @pointed = deal }
 
   pub fn toggle(deal: Deal) {
     @attempt.mark([deal], not @attempt.crossed.has(deal))
-    @verdict = none
+    drop_remarks()
   }
 
   pub fn invert() {
     @attempt.invert()
-    @verdict = none
+    drop_remarks()
   }
 
-  pub fn check() { @verdict = @attempt.check() }
+  pub fn check() {
+    @verdict = @attempt.check()
+    if @verdict == :right { @nudge = none }
+    if @attempt.is_solved() { @lens = none }
+  }
+
+  pub fn toggle_lens(player: Player) {
+    @lens = if @lens == player { none } else { player }
+    @attempt.note_hint()
+  }
+
+  pub fn ask_for_nudge() {
+    if @attempt.is_solved() { return }
+    @nudge = hints.nudge(@attempt)
+    @attempt.note_hint()
+  }
+
+  fn drop_remarks() {
+    @verdict = none
+    @nudge = none
+  }
 }

@@ -3,7 +3,7 @@
   --edge: clamp(2.6rem, 10cqw, 3.9rem);
   --cell: min(
     (100cqw - var(--edge)) / var(--columns),
-    max(100dvh - 21rem, 20rem) / var(--rows),
+    max(100dvh - 22rem, 20rem) / var(--rows),
     10rem
   );
   display: grid;
@@ -62,6 +62,9 @@
   touch-action: manipulation;
 }
 .cell:focus-visible { outline: 3px solid var(--ink); outline-offset: -1px; }
+[data-lens="hare"] .cell.open { background: var(--hare-wash); }
+[data-lens="fox"] .cell.open { background: var(--fox-wash); }
+.cell.nudged { outline: 4px solid #e2a414; outline-offset: 0; animation: beckon 0.8s 3; }
 .cell.crossed { background: #e7dfcc; }
 .cell.gone { background: #efe6d1; box-shadow: none; cursor: default; }
 .cell.found { background: var(--gold); box-shadow: 0 0 0 3px #fff8, 0 0 24px var(--gold); cursor: default; }
@@ -82,7 +85,7 @@
 .bead.hare { inset: 30% auto auto 30%; }
 .bead.fox { inset: 70% auto auto 70%; }
 /* A crossed deal counts until the round is over, so a halo keeps its numbers legible. */
-.crossed :is(.bead, .caption) { paint-order: stroke; -webkit-text-stroke: 0.22em #e7dfcc; }
+.crossed :is(.bead:not(.alike, .seen), .caption) { paint-order: stroke; -webkit-text-stroke: 0.22em #e7dfcc; }
 .dense .bead { font-size: max(var(--cell) * 0.31, 0.75rem); }
 
 .caption { display: none; color: var(--own); font-size: max(var(--cell) * 0.085, 0.55rem); translate: none; }
@@ -90,6 +93,17 @@
 .caption.fox { inset: auto 8% 6% auto; }
 .roomy .caption { display: block; }
 .roomy .bead { width: calc(var(--cell) * 0.3); height: calc(var(--cell) * 0.3); font-size: calc(var(--cell) * 0.22); }
+
+.bead.alike { background: var(--own); color: white; }
+.board .bead.seen {
+  inset: 50% auto auto 50%;
+  width: calc(var(--cell) * 0.56);
+  height: calc(var(--cell) * 0.56);
+  background: oklch(0.5 0.13 var(--hue));
+  color: white;
+  font-size: max(var(--cell) * 0.29, 0.72rem);
+}
+.board .bead.seen.lone { border: 1.5px dashed var(--soft-ink); background: #fffdf7; color: var(--ink); }
 
 .fell-in { inset: auto 7% 7% auto; translate: none; color: #7a6d52; font-size: max(var(--cell) * 0.13, 0.6rem); }
 
@@ -101,3 +115,4 @@
 .gone .cross path { stroke: #cbbf9f; transition: stroke 0.4s; }
 
 @keyframes pencil { from { stroke-dashoffset: 1.1; } }
+@keyframes beckon { 50% { outline-offset: 4px; } }

@@ -1,7 +1,9 @@
 // The grid of deals, with a row for each card that Hare may have and a column for each of Fox's.
 import ./deals { Card, Deal }
 import ./game { game }
+import ./hints
 import ./knowledge { Player }
+import ./threads { Threads, hue_of }
 
 type Standing = open | crossed | gone | found
 
@@ -14,6 +16,7 @@ pub view Grid(game: game) {
     class="board"
     class.roomy={@columns.size <= 4}
     class.dense={@columns.size > 6}
+    data-lens={game.lens?.name}
     style.--rows={@rows.size}
     style.--columns={@columns.size}
   >
@@ -35,6 +38,12 @@ pub view Grid(game: game) {
           }
         }
       }
+      <Threads
+        game={game}
+        corner={Deal { hare: @rows[0], fox: @columns[0] }}
+        rows={@rows.size}
+        columns={@columns.size}
+      />
     </div>
   </div>
 }
@@ -75,6 +84,7 @@ view Cell(game: game, deal: Deal) {
 
   <button
     class="plain cell {@standing.name}"
+    class.nudged={game.nudged == deal}
     data-deal={deal.label()}
     aria-label="{deal.label()}: {@description}"
     aria-pressed={if @is_in_play { some(@standing == :crossed) } else { none }}
@@ -87,11 +97,7 @@ view Cell(game: game, deal: Deal) {
     if @fell_in is some(round) {
       <span class="fell-in">"{round}"</span>
     } else {
-      for player in Player.all {
-        fact = game.briefing.fact(player)
-        <span class="bead {player.name}">"{fact.of(deal)}"</span>
-        <span class="caption {player.name}">{fact.noun}</span>
-      }
+      <Numbers game={game} deal={deal}/>
     }
     if @standing is :crossed | :gone {
       <svg class="cross" viewBox="0 0 100 100">
@@ -100,4 +106,20 @@ view Cell(game: game, deal: Deal) {
       </svg>
     }
   </button>
+}
+
+// A cell has both players' numbers, unless it's being seen through one player's eyes.
+view Numbers(game: game, deal: Deal) {
+  if game.lens is some(player) {
+    number = game.briefing.fact(player).of(deal)
+    is_lone = hints.rivals(game.attempt, player, deal).is_empty()
+    <span class="bead seen" class.lone={is_lone} style.--hue={hue_of(number)}>"{number}"</span>
+  } else {
+    for player in Player.all {
+      fact = game.briefing.fact(player)
+      is_alike = game.supposed is some(other) and fact.of(other) == fact.of(deal)
+      <span class="bead {player.name}" class.alike={is_alike}>"{fact.of(deal)}"</span>
+      <span class="caption {player.name}">{fact.noun}</span>
+    }
+  }
 }

@@ -2,7 +2,7 @@
   container-type: inline-size;
   display: grid;
   gap: 0.6rem;
-  padding: 1rem 1.4rem 1.1rem;
+  padding: 0.8rem 1.4rem 1rem;
   border-radius: 14px;
   background: var(--paper);
   color: var(--ink);
@@ -14,6 +14,7 @@ header {
   flex-wrap: wrap;
   justify-content: space-between;
   gap: 0 1rem;
+  margin-top: -0.4rem;
   padding-bottom: 0.6rem;
   border-bottom: 1px dashed var(--rule);
   color: var(--soft-ink);

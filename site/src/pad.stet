@@ -2,10 +2,12 @@
 import icons { Icon }
 import ./game { game }
 import ./grid { Grid }
+import ./rounds { Rounds }
 import ./wording
 
 pub view Pad(game: game) {
   <section class="pad light" aria-label="Your notes">
+    <Rounds attempt={game.attempt}/>
     <header>
       <p class="deck">{wording.deck(game.attempt.puzzle.setup.deck)}</p>
       <p class="tally">{wording.tally(game.attempt)}</p>

@@ -1,5 +1,5 @@
 .rounds { display: flex; flex-wrap: wrap; align-items: center; justify-content: space-between; gap: 0.3rem 1rem; }
-h3 { margin: 0; font-size: 1.25rem; }
+h3 { margin: 0; font-size: 1.35rem; }
 ol { display: flex; gap: 0.25rem; margin: 0; padding: 0; list-style: none; }
 
 li {
@@ -8,13 +8,13 @@ li {
   width: 2.15rem;
   height: 1.9rem;
   margin: 0;
-  border: 1px dashed #ffffff38;
+  border: 1px dashed #b5a782;
   border-radius: 7px;
-  color: var(--mist);
+  color: var(--soft-ink);
   font-size: 0.75rem;
 }
-li:has(svg) { border: 1px solid transparent; background: #ffffff12; }
-li[aria-current] { border-color: var(--gold); }
+li:has(svg) { border: 1px solid transparent; background: var(--felt); }
+li[aria-current] { box-shadow: 0 0 0 2px #e2a414; }
 svg { width: 100%; height: 100%; }
 
 .ear { fill: none; stroke-width: 1.4; stroke-linejoin: round; transform-box: fill-box; transform-origin: bottom; }

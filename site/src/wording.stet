@@ -1,6 +1,8 @@
 // The sentences that the page builds from a puzzle.
 import ./attempt { Attempt, Verdict }
-import ./deals { Deck }
+import ./deals { Deal, Deck }
+import ./facts { Fact }
+import ./hints { Nudge }
 import ./knowledge { Ears, Player }
 
 pub fn deck(deck: Deck) -> Text {
@@ -34,3 +36,60 @@ pub fn tell(player: Player, ears: Ears) -> Text {
 }
 
 pub fn tells(ears: Ears) -> Text { "{tell(:hare, ears)}, and {tell(:fox, ears)}" }
+
+// What one ear reveals, and what the solver should do about it.
+pub data Reading { meaning: Text, advice: Text }
+
+pub fn reading(player: Player, fact: Fact, ears: Ears) -> Reading {
+  (name, their, noun) = (player.title, player.possessive, fact.noun)
+  if ears.twitches(player) {
+    Reading {
+      meaning: "{name} is certain, so just one deal on the grid fits {their} {noun}.",
+      advice: "Cross out every deal that shares its {noun} with another.",
+    }
+  } else {
+    Reading {
+      meaning: "{name} is in doubt, so two or more deals on the grid fit {their} {noun}.",
+      advice: "Cross out every deal that has its {noun} to itself.",
+    }
+  }
+}
+
+pub fn nudge(nudge: Nudge, attempt: Attempt) -> Text {
+  match nudge {
+    :cross_out(deal, witness) => {
+      seen = if attempt.ears().twitches(witness) { "it twitches" } else { "it’s still" }
+      "Suppose it’s {deal.label()}. {supposing(deal, witness, attempt)} But {seen}, so cross it out."
+        + pencil_note(deal, [witness], attempt)
+    }
+    :bring_back(deal) => "Suppose it’s {deal.label()}. {supposing(deal, :hare, attempt)} {supposing(deal, :fox, attempt)}"
+      + " That’s just what you see, so bring it back."
+      + pencil_note(deal, Player.all, attempt)
+    :go_on => "Your crosses are all in the right places. Finish the round."
+  }
+}
+
+fn supposing(deal: Deal, player: Player, attempt: Attempt) -> Text {
+  heard = "{player.title} would hear “{attempt.puzzle.setup.briefing.fact(player).phrase(deal)}”"
+  others = hints.rivals(attempt, player, deal)
+  if others.is_empty() {
+    "{heard}, which fits no other deal, so {player.possessive} ear would twitch."
+  } else {
+    "{heard}, which also fits {some_of(others)}, so {player.possessive} ear would be still."
+  }
+}
+
+// The likeliest mistake is to think that a deal stops counting as soon as it's crossed out.
+fn pencil_note(deal: Deal, players: [Player], attempt: Attempt) -> Text {
+  others = players.flat_map(player => hints.rivals(attempt, player, deal))
+  if not others.any(other => attempt.crossed.has(other)) { return "" }
+  " (A deal that you’ve just crossed out still counts until the round is over.)"
+}
+
+fn some_of(deals: [Deal]) -> Text {
+  match deals {
+    [only] => only.label()
+    [first, second] => "{first.label()} and {second.label()}"
+    else => "{deals[0].label()} and {deals.size - 1} more"
+  }
+}

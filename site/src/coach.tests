@@ -1,0 +1,96 @@
+import test_tabs { BrowserTab, css, open_tab }
+import ./playing { cell, cells_that_are, click_cells, finish_first_round }
+
+with test_tabs
+
+// The points that one thread joins, without the bends between them.
+fn knots(tab: BrowserTab, selector: Str) -> List<Text> {
+  path = tab.attribute(css(".threads {selector}"), "d") else panic("the thread has no path")
+  path.split_text(" Q ").list().map(piece => piece.cut(' ').1 else panic("a piece has no end"))
+}
+
+test "a guided case says what a twitch and a still ear each reveal" {
+  tab = open_tab("/")
+  expect tab.texts(css(".reading")) == [
+    "Hare is certain, so just one deal on the grid fits her sum. "
+      + "Cross out every deal that shares its sum with another.",
+    "Fox is in doubt, so two or more deals on the grid fit his higher card. "
+      + "Cross out every deal that has its higher card to itself.",
+  ]
+}
+
+test "pointing at a deal strings a thread through its lookalikes for each player" {
+  tab = open_tab("/")
+  tab.hover(cell("1 & 3"))
+  expect knots(tab, ".hare") == ["2.30,0.30", "1.30,1.30"]
+  expect knots(tab, ".fox") == ["2.70,0.70", "2.70,1.70", "2.70,2.70"]
+  expect tab.texts(css(".alike.hare")) == ["4", "4"]
+    and tab.texts(css(".alike.fox")) == ["3", "3", "3"]
+  tab.hover(cell("1 & 1"))
+  expect tab.count(css(".threads path")) == 0
+}
+
+test "seeing as a player groups the deals that look alike to them" {
+  tab = open_tab("/")
+  tab.click("See as Hare")
+  expect tab.texts(css(".seen")) == ["2", "3", "4", "4", "5", "6"]
+  expect tab.texts(css(".seen.lone")) == ["2", "3", "5", "6"]
+  expect knots(tab, ".pile") == ["2.50,0.50", "1.50,1.50"]
+  expect tab.texts(css(".lone .deal")) == ["1 & 1", "1 & 2", "2 & 3", "3 & 3"]
+  expect tab.texts(css(".shared .deal")) == ["1 & 3", "2 & 2"]
+
+  tab.click("See as Fox")
+  expect tab.texts(css(".shared .heard")) == ["2", "3"]
+  expect tab.texts(css(".shared .deal")) == ["1 & 2", "2 & 2", "1 & 3", "2 & 3", "3 & 3"]
+  tab.click("See as Fox")
+  expect tab.count(css(".seen")) == 0 and tab.count(css(".deal")) == 0
+}
+
+test "the groups change when a round ends, and not when a deal is crossed out" {
+  tab = open_tab("/")
+  tab.click("See as Fox")
+  click_cells(tab, ["2 & 2"])
+  expect tab.texts(css(".lone .deal")) == ["1 & 1"] and tab.texts(css(".deal.crossed")) == ["2 & 2"]
+  click_cells(tab, ["2 & 2"])
+  finish_first_round(tab)
+  expect tab.texts(css(".lone .deal")) == ["1 & 2"]
+}
+
+test "an explanation shows why stillness rules a deal out, and goes once it's acted on" {
+  tab = open_tab("/")
+  tab.click("Explain a deal")
+  expect cells_that_are(tab, "nudged") == ["1 & 1"]
+  expect tab.texts(css(".nudge")) == [
+    "Suppose it’s 1 & 1. Fox would hear “higher card 1”, which fits no other deal, so his ear would "
+      + "twitch. But it’s still, so cross it out.",
+  ]
+  click_cells(tab, ["1 & 1"])
+  expect tab.count(css(".nudge")) == 0 and tab.count(css(".nudged")) == 0
+}
+
+test "an explanation warns that a deal in pencil still counts" {
+  tab = open_tab("/")
+  click_cells(tab, ["1 & 1", "1 & 3"])
+  tab.click("Explain a deal")
+  expect tab.texts(css(".nudge")) == [
+    "Suppose it’s 2 & 2. Hare would hear “sum 4”, which also fits 1 & 3, so her ear would be still. "
+      + "But it twitches, so cross it out. "
+      + "(A deal that you’ve just crossed out still counts until the round is over.)",
+  ]
+}
+
+test "an explanation defends a deal that was wrongly crossed out, and says when all is well" {
+  tab = open_tab("/")
+  click_cells(tab, ["3 & 3"])
+  tab.click("Explain a deal")
+  expect tab.texts(css(".nudge")) == [
+    "Suppose it’s 3 & 3. Hare would hear “sum 6”, which fits no other deal, so her ear would twitch. "
+      + "Fox would hear “higher card 3”, which also fits 1 & 3 and 2 & 3, so his ear would be still. "
+      + "That’s just what you see, so bring it back.",
+  ]
+  click_cells(tab, ["3 & 3", "1 & 1", "1 & 3", "2 & 2"])
+  tab.click("Explain a deal")
+  expect tab.is_visible("Your crosses are all in the right places. Finish the round.")
+  tab.click("Next round")
+  expect tab.count(css(".nudge")) == 0
+}

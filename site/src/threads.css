@@ -1,0 +1,5 @@
+.threads { position: absolute; z-index: 1; inset: 0; width: 100%; height: 100%; overflow: visible; pointer-events: none; }
+path { fill: none; stroke-width: 3px; stroke-linecap: round; opacity: 0.75; vector-effect: non-scaling-stroke; }
+.hare { stroke: var(--hare-ink); }
+.fox { stroke: var(--fox-ink); }
+.pile { stroke: oklch(0.5 0.13 var(--hue)); }
