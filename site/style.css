@@ -50,10 +50,30 @@ body { background: var(--night); }
 
 h2, h3 { font-family: var(--font-heading); }
 .brief h2 { margin: 0; font-size: 1.9rem; line-height: 1.15; }
+.brief h2 small { margin-left: 0.6rem; color: var(--gold); font: 600 0.72rem var(--font-sans); letter-spacing: 0.1em; text-transform: uppercase; white-space: nowrap; }
 .brief p { margin: 0.25rem 0 0; color: var(--mist); font-size: 0.95rem; }
 
+/* The pad stays in view while long hints are scrolled. */
+@media (min-width: 54.01rem) and (min-height: 44rem) {
+  .table > section { position: sticky; top: 1rem; }
+}
+
+.lost { max-width: 30rem; margin: 20vh auto; text-align: center; }
+
+dialog.wide { width: min(56rem, 100vw - 1.2rem); max-width: none; background: #162c26; color: var(--cream); }
+dialog.wide > header { display: flex; align-items: center; justify-content: space-between; }
+dialog.wide h2 { margin: 0; font-size: 1.6rem; }
+:root:has(:modal) { overflow: hidden; }
+
 @media (max-width: 54rem) {
-  .table { grid-template-columns: minmax(0, 1fr); gap: 0.9rem; max-width: 38rem; }
+  .masthead, .table { max-width: 38rem; }
+  .table { grid-template-columns: minmax(0, 1fr); gap: 0.9rem; }
+
+  /* In one column, the pad comes between the table and whatever is said about it. */
+  .story { display: contents; }
+  .story > section { order: 1; }
+  .brief h2 { font-size: 1.5rem; }
+  .brief p { font-size: 0.875rem; }
 }
 
 @media (prefers-reduced-motion: reduce) {

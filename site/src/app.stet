@@ -1,30 +1,60 @@
+import icons { Icon }
+import router
+import site
+import widgets/dialog { Dialog }
 import widgets/tooltips { Tooltips }
+import ./casebook { Casebook }
 import ./cases { Case }
-import ./coach { Coach }
-import ./game { game }
-import ./pad { Pad }
-import ./scene { Scene }
+import ./progress
+import ./table { Table }
+
+// The case is named in the query string, so the page works in any folder of any static host.
+const config = site.Config { base: "./" }
+
+type Panel = cases
+
+var panel: Panel? = none
 
 view Page() {
+  // This is chosen once, or solving a case would whisk the solver on to the next.
+  var opening_name: Text = (progress.first_unsolved() else cases.all[0]).name
+  live name: Text = router.query("case") else @opening_name
+  live case: Case? = cases.all.first_where(case => case.name == @name)
+
   <div class="app dark">
-    <header class="masthead"><h1>"The Twitching Ear"</h1></header>
-    <Table case={cases.all[0]}/>
+    <header class="masthead">
+      <h1>"The Twitching Ear"</h1>
+      <button class="ghost" on.click={@panel = :cases}>
+        <Icon name={icons.layout_grid}/>"Cases"
+      </button>
+    </header>
+    if @case is some(case) { <Table key={case.name} case={case}/> } else { <Lost/> }
+    match @panel {
+      some(:cases) => <Sheet title="Cases">
+        <Casebook current={@name} on.pick={@panel = none}/>
+      </Sheet>
+      none => {}
+    }
     <Tooltips/>
   </div>
 }
 
-view Table(case: Case) {
-  live current = game(case.puzzle)
-
-  <main class="table">
-    <div class="story">
-      <hgroup class="brief">
-        <h2>{case.title}</h2>
-        <p>{case.lesson}</p>
-      </hgroup>
-      <Scene game={@current}/>
-      if not @current.attempt.is_solved() { <Coach game={@current} is_guided={case.is_guided}/> }
-    </div>
-    <Pad game={@current}/>
+view Lost() {
+  <main class="lost">
+    <h2>"There’s no such case"</h2>
+    <p>"Perhaps the link was cut short."</p>
+    <button class="primary" on.click={@panel = :cases}>"Choose a case"</button>
   </main>
+}
+
+view Sheet(title: Str, children: view()) {
+  <Dialog class="wide" aria-label={title} on.close={@panel = none}>
+    <header>
+      <h2>{title}</h2>
+      <button class="ghost icon" aria-label="Close" on.click={@panel = none}>
+        <Icon name={icons.x}/>
+      </button>
+    </header>
+    children()
+  </Dialog>
 }

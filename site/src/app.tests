@@ -1,55 +1,78 @@
-import test_tabs { css, open_tab }
-import ./playing { cell, cells_that_are, click_cells, finish_first_round, solve_first_case }
+import test_tabs { BrowserTab, css, open_blank_tab, open_tab, role }
+import ./playing { cells_that_are, click_cells, finish_first_round, solve_first_case }
 
 with test_tabs
 
-test "the grid has each deal, with the number that each player would hear" {
-  tab = open_tab("/")
-  expect cells_that_are(tab, "open") == ["1 & 1", "1 & 2", "1 & 3", "2 & 2", "2 & 3", "3 & 3"]
-  expect tab.texts(css(".bead.hare")) == ["2", "3", "4", "4", "5", "6"]
-  expect tab.texts(css(".bead.fox")) == ["1", "2", "3", "2", "3", "3"]
-  expect tab.name_of(cell("2 & 3")) == "2 & 3: sum 5, higher card 3"
-  expect tab.texts(css(".deck")) == ["Cards run from 1 to 3. Hare’s card is never the higher."]
+fn heading(tab: BrowserTab) -> Text { tab.texts(css(".brief h2")).join("") }
+
+fn pick_case(tab: BrowserTab, name: Str) {
+  tab.click("Cases")
+  tab.click(css(".casebook a[href='?case={name}']"))
 }
 
-test "a click crosses a deal out, and another brings it back" {
-  tab = open_tab("/")
-  click_cells(tab, ["1 & 3", "2 & 3", "1 & 3"])
-  expect cells_that_are(tab, "crossed") == ["2 & 3"]
-  expect tab.attribute(cell("2 & 3"), "aria-pressed") == "true"
-  expect tab.texts(css(".tally")) == ["1 of 6 crossed out"]
-  tab.click("Invert")
-  expect cells_that_are(tab, "open") == ["2 & 3"]
-}
-
-test "a wrong check says what kind of mistake there is, until a cross changes" {
-  tab = open_tab("/")
-  click_cells(tab, ["1 & 1"])
-  tab.click("Next round")
-  expect tab.texts(css(".verdict")) == ["Not yet. 2 more deals have to go."]
-  click_cells(tab, ["1 & 2"])
-  expect not tab.has_text(css(".verdict"), "Not yet")
-  tab.click("Next round")
-  expect tab.is_visible("Not yet. You’ve crossed out 1 deal that’s still possible, and missed 2.")
-  click_cells(tab, ["1 & 3", "2 & 2", "3 & 3"])
-  tab.click("Next round")
-  expect tab.is_visible("Not yet. You’ve crossed out 2 deals that are still possible.")
-  expect cells_that_are(tab, "gone").is_empty()
-}
-
-test "a finished round's deals are gone for good" {
+test "each case keeps its own place, through a change of case and a reload" {
   tab = open_tab("/")
   finish_first_round(tab)
-  expect tab.is_visible("Right! That leaves 3 deals.")
-  expect tab.name_of(cell("1 & 3")) == "1 & 3: ruled out in round 1"
-  tab.click("Invert")
-  expect cells_that_are(tab, "gone") == ["1 & 1", "1 & 3", "2 & 2"]
-  expect cells_that_are(tab, "crossed") == ["1 & 2", "2 & 3", "3 & 3"]
+  click_cells(tab, ["3 & 3"])
+  pick_case(tab, "two-quiet-ears")
+  expect heading(tab) == "Two quiet ears Case 2 of 12" and not tab.is_visible(role(:dialog))
+  expect tab.texts(css(".tally")) == ["0 of 10 crossed out"]
+
+  tab.back()
+  tab.reload()
+  expect heading(tab) == "The tell Case 1 of 12" and tab.is_visible("Round 2 of 2")
+  expect cells_that_are(tab, "crossed") == ["3 & 3"]
 }
 
-test "the true deal is the only cell left after the final round" {
+test "a solved case stays on the screen, and the next visit opens the next one" {
   tab = open_tab("/")
   solve_first_case(tab)
+  expect heading(tab) == "The tell Case 1 of 12"
+  expect heading(open_tab("/")) == "Two quiet ears Case 2 of 12"
+}
+
+test "the list shows each case's size and stars, and a reload doesn't hide a hint" {
+  tab = open_tab("/")
+  tab.click("See as Fox")
+  tab.reload()
+  solve_first_case(tab)
+  tab.click("Cases")
+  sizes = tab.texts(css(".casebook small"))
+  expect sizes[0] == "6 deals, 2 rounds" and sizes[11] == "45 deals, 9 rounds"
+  expect tab.name_of(css(".casebook li:first-child .stars")) == "2 of 3 stars"
+  expect tab.count(css(".casebook .won")) == 2
+}
+
+test "two tabs don't overwrite each other's cases" {
+  (first, second) = (open_tab("/?case=the-tell"), open_tab("/?case=two-quiet-ears"))
+  click_cells(first, ["1 & 1"])
+  click_cells(second, ["4 & 4"])
+  click_cells(first, ["2 & 2"])
+  first.reload()
+  second.reload()
+  expect cells_that_are(first, "crossed") == ["1 & 1", "2 & 2"]
+  expect cells_that_are(second, "crossed") == ["4 & 4"]
+}
+
+test "the page can be played when what's saved is damaged, or nothing can be saved" {
+  tab = open_blank_tab()
+  tab.store(:local, "twitching-ear", `{"records": {"the-tell": {"best_stars": 9}}}`)
+  tab.set_storage_full(true)
+  tab.visit("/")
+  solve_first_case(tab)
   expect cells_that_are(tab, "found") == ["1 & 2"]
-  expect tab.texts(css(".fell-in")) == ["1", "1", "1", "2", "2"]
+}
+
+test "a broken link leads to the list of cases" {
+  tab = open_tab("/?case=the-te")
+  expect tab.is_visible("There’s no such case")
+  tab.click("Choose a case")
+  expect tab.count(css(".casebook a")) == 12
+}
+
+test "a later case explains an ear only when it's asked to" {
+  tab = open_tab("/?case=word-gets-round")
+  expect tab.count(css(".reading")) == 0
+  tab.click("See as Fox")
+  expect tab.has_text(css(".reading"), "Fox is in doubt")
 }

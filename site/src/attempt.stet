@@ -18,8 +18,16 @@ pub type Attempt {
   claim @rounds_done <= @puzzle.rounds.size
   claim every deal in @crossed { not @is_solved() and @standing().has(deal) }
 
-pub fn Attempt.new(puzzle: Puzzle) -> Attempt {
-  Attempt { puzzle, rounds_done: 0, crossed: [], has_slipped: false, has_had_hint: false }
+// The other parameters are for resuming an attempt that was saved.
+pub fn Attempt.new(
+  puzzle: Puzzle,
+  rounds_done: Size = 0,
+  has_slipped: Bool = false,
+  has_had_hint: Bool = false,
+) -> Attempt {
+  require rounds_done <= puzzle.rounds.size
+
+  Attempt { puzzle, rounds_done, crossed: [], has_slipped, has_had_hint }
 }
 
 pub fn Attempt.is_solved(self) -> Bool { @rounds_done == @puzzle.rounds.size }

@@ -4,12 +4,14 @@ import ./facts { Fact }
 import ./knowledge { Briefing }
 import ./puzzle { Puzzle, Setup }
 
-// A guided case spells out what each ear means, which elsewhere takes a hint.
-pub data Case { title: Text, lesson: Text, puzzle: Puzzle, is_guided: Bool = false }
+// The name goes in the address and in the saved records. A guided case spells out what each ear
+// means, which elsewhere takes a hint.
+pub data Case { key name: Text, title: Text, lesson: Text, puzzle: Puzzle, is_guided: Bool = false }
 
 // The list is worked out when the page is built, so a case with no solution stops the build.
 pub const all: List<Case> = [
   Case {
+    name: "the-tell",
     title: "The tell",
     lesson: "Two cards lie face down. Hare and Fox are each told one fact about them, and an ear "
       + "twitches when its owner can name both. Watch the ears, and cross out deals until one is left.",
@@ -17,6 +19,7 @@ pub const all: List<Case> = [
     is_guided: true,
   },
   Case {
+    name: "two-quiet-ears",
     title: "Two quiet ears",
     lesson: "Stillness is news too. If a deal would have made someone certain, and their ear stays "
       + "still, it can’t be the deal.",
@@ -24,59 +27,71 @@ pub const all: List<Case> = [
     is_guided: true,
   },
   Case {
+    name: "word-gets-round",
     title: "Word gets round",
     lesson: "The players watch each other as you do. Once a deal is gone, one that looked just like it "
       + "may be left standing alone.",
     puzzle: dealt(:sum, :lower, :hare_lower, (1, 5), (2, 5)),
   },
   Case {
+    name: "quick-off-the-mark",
     title: "Quick off the mark",
     lesson: "Fox knows at once, but that doesn’t mean you do. When nearly every deal has to go, mark "
       + "the few that stay, and press Invert.",
     puzzle: dealt(:sum, :product, :hare_no_higher, (2, 6), (2, 5)),
   },
   Case {
+    name: "whose-is-whose",
     title: "Whose is whose",
     lesson: "Hare’s card counts double in the score, so 1 & 2 and 2 & 1 no longer sound alike to her.",
     puzzle: dealt(:score, :higher, :different, (1, 4), (1, 3)),
   },
   Case {
+    name: "not-a-whisker",
     title: "Not a whisker",
     lesson: "Can you get there before either of them does?",
     puzzle: dealt(:product, :gap, :hare_no_higher, (1, 6), (3, 4)),
   },
   Case {
+    name: "the-last-digit",
     title: "The last digit",
     lesson: "Fox hears only how the product ends, so his lookalikes are scattered all over the grid.",
     puzzle: dealt(:sum, :last_digit, :hare_lower, (1, 6), (1, 6)),
   },
   Case {
+    name: "leftovers",
     title: "Leftovers",
     lesson: "Two scraps of arithmetic, and neither is much use without the other.",
     puzzle: dealt(:last_digit, :remainder, :hare_lower, (1, 5), (3, 4)),
   },
   Case {
+    name: "dead-of-night",
     title: "Dead of night",
     lesson: "Don’t sit waiting for a twitch. There may never be one.",
     puzzle: dealt(:last_digit, :sum, :hare_no_higher, (2, 6), (3, 4)),
   },
   Case {
+    name: "full-house",
     title: "Full house",
     lesson: "Every cell is in play. After the first round, look at what the last crosses left alone.",
     puzzle: dealt(:product, :score, :anything, (1, 6), (4, 1)),
   },
   Case {
+    name: "common-ground",
     title: "Common ground",
     lesson: "The deck runs up to nine now. Take it a row at a time.",
     puzzle: dealt(:multiple, :sum, :hare_no_higher, (1, 9), (6, 8)),
   },
   Case {
+    name: "the-long-silence",
     title: "The long silence",
     lesson: "This is the old riddle of the sum and the product. Nobody knows, and nobody knows, and "
       + "nobody knows, until somebody does.",
     puzzle: dealt(:sum, :product, :hare_no_higher, (1, 9), (2, 8)),
   },
 ]
+
+pub fn position_of(name: Str) -> Size? { all.find_where(case => case.name == name) }
 
 fn dealt(
   hare: Fact,

@@ -26,3 +26,7 @@ test "each case plays out as it was designed to" {
     "--27 --3 --1 --1 --1 --1 --1 --1 -F8",
   ]
 }
+
+test "each case has a name of its own" {
+  for at, case in all { expect position_of(case.name) == at }
+}

@@ -1,9 +1,11 @@
 // The cards, and the deals that a deck allows.
+import json { Json }
 
 pub type Card = Int where 1 <= it <= 9
 
 // The card in front of each player. Both are face down, so neither player sees either.
 pub data Deal { hare: Card, fox: Card }
+pub Deal is Json
 
 // What everyone knows about how the two cards compare.
 pub table Pairing | description: Str {

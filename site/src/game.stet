@@ -1,12 +1,13 @@
 // The state of the puzzle that's on the screen.
-import ./attempt { Attempt, Verdict }
+import ./attempt { Verdict }
 import ./deals { Deal }
 import ./hints { Nudge }
 import ./knowledge { Player }
+import ./progress
 import ./puzzle { Puzzle }
 
-pub helper game(puzzle: Puzzle) {
-  pub var attempt = Attempt(puzzle)
+pub helper game(name: Text, puzzle: Puzzle) {
+  pub var attempt = progress.record_of(name).resume(puzzle)
 
   // These two are about the crosses as they were, so they're dropped as soon as one changes.
   pub var verdict: Verdict? = none
@@ -32,33 +33,39 @@ pub helper game(puzzle: Puzzle) {
 
   pub fn toggle(deal: Deal) {
     @attempt.mark([deal], not @attempt.crossed.has(deal))
-    drop_remarks()
+    after_marking()
   }
 
   pub fn invert() {
     @attempt.invert()
-    drop_remarks()
+    after_marking()
   }
 
   pub fn check() {
     @verdict = @attempt.check()
     if @verdict == :right { @nudge = none }
     if @attempt.is_solved() { @lens = none }
+    save()
   }
 
   pub fn toggle_lens(player: Player) {
     @lens = if @lens == player { none } else { player }
     @attempt.note_hint()
+    save()
   }
 
   pub fn ask_for_nudge() {
     if @attempt.is_solved() { return }
     @nudge = hints.nudge(@attempt)
     @attempt.note_hint()
+    save()
   }
 
-  fn drop_remarks() {
+  fn after_marking() {
     @verdict = none
     @nudge = none
+    save()
   }
+
+  fn save() { progress.save(name, @attempt) }
 }

@@ -1,0 +1,35 @@
+// The list of cases to choose from.
+import ./cases
+import ./deals { Deck }
+import ./progress
+import ./stars { Stars }
+
+pub view Casebook(current: Str, on.pick) {
+  <ol class="casebook">
+    for at, case in cases.all {
+      (number, puzzle) = (at + 1, case.puzzle)
+      <li>
+        <a
+          href="?case={case.name}"
+          aria-current={if case.name == current { "page" }}
+          on.click={on.pick()}
+        >
+          <svg viewBox={frame(puzzle.setup.deck)} aria-hidden="true">
+            for deal in puzzle.rounds[0].before key deal.label() {
+              <circle cx={deal.fox} cy={deal.hare} r="0.38"/>
+            }
+          </svg>
+          <b>"{number}. {case.title}"</b>
+          <small>"{puzzle.rounds[0].before.size} deals, {puzzle.rounds.size} rounds"</small>
+          <Stars count={progress.record_of(case.name).best_stars}/>
+        </a>
+      </li>
+    }
+  </ol>
+}
+
+// Centers a deck's little picture, in which each card is one unit.
+fn frame(deck: Deck) -> Text {
+  corner = F64(deck.lowest + deck.highest) / 2.0 - 5.3
+  "{corner} {corner} 10.6 10.6"
+}

@@ -1,0 +1,55 @@
+import test_tabs { css, open_tab }
+import ./playing { cell, cells_that_are, click_cells, finish_first_round, solve_first_case }
+
+with test_tabs
+
+test "the grid has each deal, with the number that each player would hear" {
+  tab = open_tab("/")
+  expect cells_that_are(tab, "open") == ["1 & 1", "1 & 2", "1 & 3", "2 & 2", "2 & 3", "3 & 3"]
+  expect tab.texts(css(".bead.hare")) == ["2", "3", "4", "4", "5", "6"]
+  expect tab.texts(css(".bead.fox")) == ["1", "2", "3", "2", "3", "3"]
+  expect tab.name_of(cell("2 & 3")) == "2 & 3: sum 5, higher card 3"
+  expect tab.texts(css(".deck")) == ["Cards run from 1 to 3. Hare’s card is never the higher."]
+}
+
+test "a click crosses a deal out, and another brings it back" {
+  tab = open_tab("/")
+  click_cells(tab, ["1 & 3", "2 & 3", "1 & 3"])
+  expect cells_that_are(tab, "crossed") == ["2 & 3"]
+  expect tab.attribute(cell("2 & 3"), "aria-pressed") == "true"
+  expect tab.texts(css(".tally")) == ["1 of 6 crossed out"]
+  tab.click("Invert")
+  expect cells_that_are(tab, "open") == ["2 & 3"]
+}
+
+test "a wrong check says what kind of mistake there is, until a cross changes" {
+  tab = open_tab("/")
+  click_cells(tab, ["1 & 1"])
+  tab.click("Next round")
+  expect tab.texts(css(".verdict")) == ["Not yet. 2 more deals have to go."]
+  click_cells(tab, ["1 & 2"])
+  expect not tab.has_text(css(".verdict"), "Not yet")
+  tab.click("Next round")
+  expect tab.is_visible("Not yet. You’ve crossed out 1 deal that’s still possible, and missed 2.")
+  click_cells(tab, ["1 & 3", "2 & 2", "3 & 3"])
+  tab.click("Next round")
+  expect tab.is_visible("Not yet. You’ve crossed out 2 deals that are still possible.")
+  expect cells_that_are(tab, "gone").is_empty()
+}
+
+test "a finished round's deals are gone for good" {
+  tab = open_tab("/")
+  finish_first_round(tab)
+  expect tab.is_visible("Right! That leaves 3 deals.")
+  expect tab.name_of(cell("1 & 3")) == "1 & 3: ruled out in round 1"
+  tab.click("Invert")
+  expect cells_that_are(tab, "gone") == ["1 & 1", "1 & 3", "2 & 2"]
+  expect cells_that_are(tab, "crossed") == ["1 & 2", "2 & 3", "3 & 3"]
+}
+
+test "the true deal is the only cell left after the final round" {
+  tab = open_tab("/")
+  solve_first_case(tab)
+  expect cells_that_are(tab, "found") == ["1 & 2"]
+  expect tab.texts(css(".fell-in")) == ["1", "1", "1", "2", "2"]
+}

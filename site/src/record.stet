@@ -1,0 +1,42 @@
+// What's saved about each puzzle. It may have been edited by hand, so none of it is trusted.
+import json { Json }
+import ./attempt { Attempt }
+import ./deals { Deal }
+import ./puzzle { Puzzle }
+
+pub type Stars = Int where 0 <= it <= 3
+
+pub data Record {
+  rounds_done: Int = 0,
+  crossed: List<Deal> = [],
+  has_slipped: Bool = false,
+  has_had_hint: Bool = false,
+  best_stars: Stars = 0,
+}
+
+pub Record is Json
+
+// Notes where an attempt stands. Playing again never loses the stars that have been won.
+pub fn Record.update(edit self, attempt: Attempt) {
+  claim @best_stars == max(old @best_stars, attempt.stars())
+
+  self = Record {
+    rounds_done: attempt.rounds_done,
+    crossed: attempt.crossed,
+    has_slipped: attempt.has_slipped,
+    has_had_hint: attempt.has_had_hint,
+    best_stars: max(@best_stars, attempt.stars()),
+  }
+}
+
+pub fn Record.resume(self, puzzle: Puzzle) -> Attempt {
+  rounds_done = if 0 <= @rounds_done <= puzzle.rounds.size { @rounds_done } else { 0 }
+  var attempt = Attempt(
+    puzzle,
+    rounds_done: rounds_done,
+    has_slipped: @has_slipped,
+    has_had_hint: @has_had_hint,
+  )
+  attempt.set_crosses(@crossed)
+  attempt
+}
