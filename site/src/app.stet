@@ -21,22 +21,27 @@ view Page() {
   live name: Text = router.query("case") else @opening_name
   live case: Case? = cases.all.first_where(case => case.name == @name)
 
-  <div class="app dark">
-    <header class="masthead">
-      <h1>"The Twitching Ear"</h1>
-      <button class="ghost" on.click={@panel = :cases}>
-        <Icon name={icons.layout_grid}/>"Cases"
-      </button>
-    </header>
-    if @case is some(case) { <Table key={case.name} case={case}/> } else { <Lost/> }
-    match @panel {
-      some(:cases) => <Sheet title="Cases">
-        <Casebook current={@name} on.pick={@panel = none}/>
-      </Sheet>
-      none => {}
-    }
-    <Tooltips/>
-  </div>
+  if @case is some(case) {
+    <Table key={case.name} case={case}><Masthead current={@name}/></Table>
+  } else {
+    <div class="app dark"><Masthead current={@name}/><Lost/></div>
+  }
+}
+
+view Masthead(current: Str) {
+  <header class="masthead">
+    <h1>"The Twitching Ear"</h1>
+    <button class="ghost" on.click={@panel = :cases}>
+      <Icon name={icons.layout_grid}/>"Cases"
+    </button>
+  </header>
+  match @panel {
+    some(:cases) => <Sheet title="Cases">
+      <Casebook current={current} on.pick={@panel = none}/>
+    </Sheet>
+    none => {}
+  }
+  <Tooltips/>
 }
 
 view Lost() {

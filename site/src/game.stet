@@ -1,5 +1,7 @@
 // The state of the puzzle that's on the screen.
+import extra/undo { History }
 import ./attempt { Verdict }
+import ./commands { Order }
 import ./deals { Deal }
 import ./hints { Nudge }
 import ./knowledge { Player }
@@ -8,6 +10,9 @@ import ./puzzle { Puzzle }
 
 pub helper game(name: Text, puzzle: Puzzle) {
   pub var attempt = progress.record_of(name).resume(puzzle)
+
+  // Undo reaches back only to the start of the round.
+  pub var history = History<List<Deal>>.new()
 
   // These two are about the crosses as they were, so they're dropped as soon as one changes.
   pub var verdict: Verdict? = none
@@ -31,19 +36,38 @@ pub helper game(name: Text, puzzle: Puzzle) {
 
   pub fn point_at(deal: Deal?) { @pointed = deal }
 
-  pub fn toggle(deal: Deal) {
-    @attempt.mark([deal], not @attempt.crossed.has(deal))
+  // A change that `continues` the last one is undone along with it.
+  pub fn mark(deals: [Deal], is_crossed: Bool, continues: Bool = false) {
+    before = copy @attempt.crossed
+    @attempt.mark(deals, is_crossed)
+    if @attempt.crossed == before { return }
+    if not continues { @history.record(before) }
     after_marking()
   }
 
   pub fn invert() {
+    @history.record(@attempt.crossed)
     @attempt.invert()
     after_marking()
   }
 
+  pub fn undo() {
+    var crossed = copy @attempt.crossed
+    if @history.undo(edit crossed) { restore(crossed) }
+  }
+
+  pub fn redo() {
+    var crossed = copy @attempt.crossed
+    if @history.redo(edit crossed) { restore(crossed) }
+  }
+
   pub fn check() {
     @verdict = @attempt.check()
-    if @verdict == :right { @nudge = none }
+    if @verdict == :right {
+      @nudge = none
+      @history.clear()
+    }
+
     if @attempt.is_solved() { @lens = none }
     save()
   }
@@ -59,6 +83,24 @@ pub helper game(name: Text, puzzle: Puzzle) {
     @nudge = hints.nudge(@attempt)
     @attempt.note_hint()
     save()
+  }
+
+  pub fn obey(order: Order) {
+    if @attempt.is_solved() { return }
+    match order {
+      :check => check()
+      :invert => invert()
+      :undo => undo()
+      :redo => redo()
+      :see_as_hare => toggle_lens(:hare)
+      :see_as_fox => toggle_lens(:fox)
+      :explain => ask_for_nudge()
+    }
+  }
+
+  fn restore(crossed: [Deal]) {
+    @attempt.set_crosses(crossed)
+    after_marking()
   }
 
   fn after_marking() {

@@ -85,7 +85,7 @@
 .bead.hare { inset: 30% auto auto 30%; }
 .bead.fox { inset: 70% auto auto 70%; }
 /* A crossed deal counts until the round is over, so a halo keeps its numbers legible. */
-.crossed :is(.bead:not(.alike, .seen), .caption) { paint-order: stroke; -webkit-text-stroke: 0.22em #e7dfcc; }
+.crossed :is(.bead:not(.alike, .seen), .lone, .caption) { paint-order: stroke; -webkit-text-stroke: 0.22em #e7dfcc; }
 .dense .bead { font-size: max(var(--cell) * 0.31, 0.75rem); }
 
 .caption { display: none; color: var(--own); font-size: max(var(--cell) * 0.085, 0.55rem); translate: none; }
@@ -103,13 +103,14 @@
   color: white;
   font-size: max(var(--cell) * 0.29, 0.72rem);
 }
-.board .bead.seen.lone { border: 1.5px dashed var(--soft-ink); background: #fffdf7; color: var(--ink); }
+.board .bead.seen.lone { background: none; color: var(--ink); }
 
 .fell-in { inset: auto 7% 7% auto; translate: none; color: #7a6d52; font-size: max(var(--cell) * 0.13, 0.6rem); }
 
 .cross { position: absolute; z-index: 2; inset: 0; width: 100%; height: 100%; pointer-events: none; }
-.cross path { fill: none; stroke: var(--pencil); stroke-width: 4; stroke-linecap: round; }
-.crossed .cross path { opacity: 0.6; stroke-dasharray: 1 2; animation: pencil 0.11s backwards; }
+.cross path { fill: none; stroke: var(--pencil); stroke-width: 6; stroke-linecap: round; }
+.roomy .cross path { stroke-width: 4; }
+.crossed .cross path { opacity: 0.75; stroke-dasharray: 1 2; animation: pencil 0.11s backwards; }
 .crossed .cross path + path { animation-delay: 0.09s; }
 .gone .cross { scale: 0.6; transition: scale 0.4s; }
 .gone .cross path { stroke: #cbbf9f; transition: stroke 0.4s; }

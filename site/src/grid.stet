@@ -3,12 +3,14 @@ import ./deals { Card, Deal }
 import ./game { game }
 import ./hints
 import ./knowledge { Player }
+import ./pencil { cell_id, pencil }
 import ./threads { Threads, hue_of }
 
 type Standing = open | crossed | gone | found
 
 pub view Grid(game: game) {
   live deck = game.attempt.puzzle.setup.deck
+  live hand = pencil(game)
   live rows = @deck.hare_cards()
   live columns = @deck.fox_cards()
 
@@ -26,13 +28,14 @@ pub view Grid(game: game) {
       class="cells"
       role="group"
       aria-label="Possible deals"
+      on.keydown={@hand.steer(event)}
       on.pointerleave={game.point_at(none)}
     >
       for hare in @rows {
         for fox in @columns {
           deal = Deal { hare, fox }
           if @deck.allows(deal) {
-            <Cell game={game} deal={deal}/>
+            <Cell game={game} hand={@hand} deal={deal}/>
           } else {
             <div class="void" on.pointerenter={game.point_at(none)}></div>
           }
@@ -59,7 +62,7 @@ view Axis(player: Player, cards: [Card], lit: Card?) {
   </div>
 }
 
-view Cell(game: game, deal: Deal) {
+view Cell(game: game, hand: pencil, deal: Deal) {
   live standing: Standing = if not game.attempt.standing().has(deal) {
     :gone
   } else if game.attempt.is_solved() {
@@ -83,15 +86,18 @@ view Cell(game: game, deal: Deal) {
   }
 
   <button
+    id={cell_id(deal)}
     class="plain cell {@standing.name}"
     class.nudged={game.nudged == deal}
     data-deal={deal.label()}
     aria-label="{deal.label()}: {@description}"
     aria-pressed={if @is_in_play { some(@standing == :crossed) } else { none }}
     aria-disabled={not @is_in_play}
-    on.click={if @is_in_play { game.toggle(deal) }}
-    on.pointerenter={game.point_at(deal)}
-    on.focus={game.point_at(deal)}
+    tabindex={if deal == hand.tab_stop { 0 } else { -1 }}
+    on.click={hand.click(deal, event)}
+    on.pointerdown={if @is_in_play { hand.press(deal, event) }}
+    on.pointerenter={hand.enter(deal)}
+    on.focus={hand.focus(deal)}
     on.blur={game.point_at(none)}
   >
     if @fell_in is some(round) {

@@ -24,7 +24,31 @@ view Tools(game: game) {
   live is_final = game.attempt.rounds_done + 1 == game.attempt.puzzle.rounds.size
 
   <footer>
-    <button class="ghost" on.click={game.invert()}><Icon name={icons.contrast}/>"Invert"</button>
+    <button
+      class="ghost icon"
+      aria-label="Undo"
+      data-tip="Undo"
+      disabled={not game.history.can_undo()}
+      on.click={game.undo()}
+    >
+      <Icon name={icons.undo_2}/>
+    </button>
+    <button
+      class="ghost icon"
+      aria-label="Redo"
+      data-tip="Redo"
+      disabled={not game.history.can_redo()}
+      on.click={game.redo()}
+    >
+      <Icon name={icons.redo_2}/>
+    </button>
+    <button
+      class="ghost"
+      data-tip="Swap the crossed deals with the others"
+      on.click={game.invert()}
+    >
+      <Icon name={icons.contrast}/>"Invert"
+    </button>
     <button class="primary" on.click={game.check()}>
       if @is_final { "Turn the cards over" } else { "Next round" }
       <Icon name={icons.arrow_right}/>

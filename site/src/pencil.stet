@@ -1,0 +1,65 @@
+// The pointer and the arrow keys, as they move over the grid.
+import ./cursor
+import ./deals { Deal }
+import ./game { game }
+
+// A drag does to every deal that it meets what a click would have done to the first.
+data Stroke { start: Deal, is_crossing: Bool }
+
+pub fn cell_id(deal: Deal) -> HtmlName { "deal-{deal.hare}-{deal.fox}" }
+
+pub helper pencil(game: game) {
+  var stroke: Stroke? = none
+  var has_dragged = false
+  var last_focused: Deal? = none
+
+  // The Tab key stops at only this cell.
+  pub live tab_stop: Deal = match @last_focused {
+    some(deal) if game.attempt.standing().has(deal) => deal
+    else => game.attempt.standing()[0]
+  }
+
+  pub fn press(deal: Deal, event: PointerEvent) {
+    @has_dragged = false
+
+    // A finger that moves is scrolling the page.
+    if event.button != 0 or event.touch { return }
+    @stroke = Stroke { start: deal, is_crossing: not game.attempt.crossed.has(deal) }
+  }
+
+  pub fn enter(deal: Deal) {
+    game.point_at(deal)
+    held = @stroke else return
+    if deal == held.start { return }
+    game.mark([held.start, deal], held.is_crossing, continues: @has_dragged)
+    @has_dragged = true
+  }
+
+  // A drag that ends where it began is followed by a click, which mustn't undo its first cross. A
+  // click from the keyboard has no count.
+  pub fn click(deal: Deal, event: PointerEvent) {
+    if @has_dragged and event.click_count > 0 { return }
+    game.mark([deal], not game.attempt.crossed.has(deal))
+  }
+
+  pub fn focus(deal: Deal) {
+    @last_focused = deal
+    game.point_at(deal)
+  }
+
+  pub fn steer(event: KeyEvent) {
+    if event.alt or event.ctrl or event.meta { return }
+    next = cursor.after_key(event.key, @tab_stop, game.attempt.standing()) else return
+    event.prevent_default()
+    Window.focus(cell_id(next))
+  }
+
+  // The button may be let go anywhere, or out of the page's sight. A key ends the drag too, since
+  // it may undo it or finish the round.
+  task lift {
+    loop {
+      await Window.wait_for(["pointerup", "pointercancel", "blur", "contextmenu", "keydown"])
+      @stroke = none
+    }
+  }
+}

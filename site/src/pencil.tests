@@ -1,0 +1,103 @@
+import test_tabs { BrowserTab, css, open_blank_tab, open_tab }
+import ./playing { cell, cells_that_are, click_cells, finish_first_round, solve_first_case }
+
+with test_tabs
+
+// Leaves the button held.
+fn drag_over(tab: BrowserTab, labels: [Str]) {
+  tab.hover(cell(labels[0]))
+  tab.pointer_down()
+  for label in labels[1..] { tab.hover(cell(label)) }
+}
+
+test "a drag crosses out each deal that it meets, and is undone as one" {
+  tab = open_tab("/")
+  click_cells(tab, ["1 & 2"])
+  drag_over(tab, ["1 & 1", "1 & 2", "1 & 3", "2 & 3"])
+  tab.pointer_up()
+  tab.hover(cell("3 & 3"))
+  expect cells_that_are(tab, "crossed") == ["1 & 1", "1 & 2", "1 & 3", "2 & 3"]
+  tab.click("Undo")
+  expect cells_that_are(tab, "crossed") == ["1 & 2"]
+  tab.click("Redo")
+  expect cells_that_are(tab, "crossed").size == 4 and tab.is_disabled("Redo")
+}
+
+test "a drag that starts on a cross rubs crosses out" {
+  tab = open_tab("/")
+  tab.click("Invert")
+  drag_over(tab, ["1 & 3", "2 & 3"])
+  tab.pointer_up()
+  expect cells_that_are(tab, "open") == ["1 & 3", "2 & 3"]
+}
+
+test "a drag that comes back to its start keeps its first cross, and the next click works" {
+  tab = open_tab("/")
+  drag_over(tab, ["1 & 1", "1 & 2", "1 & 1"])
+  tab.pointer_up()
+  expect cells_that_are(tab, "crossed") == ["1 & 1", "1 & 2"]
+  click_cells(tab, ["1 & 1"])
+  expect cells_that_are(tab, "crossed") == ["1 & 2"]
+}
+
+test "a drag ends when the button is let go off the grid" {
+  tab = open_tab("/")
+  drag_over(tab, ["1 & 1", "1 & 2"])
+  tab.hover(css("h1"))
+  tab.pointer_up()
+  tab.hover(cell("3 & 3"))
+  expect cells_that_are(tab, "crossed") == ["1 & 1", "1 & 2"]
+}
+
+test "a drag doesn't run on into the next round" {
+  tab = open_tab("/")
+  click_cells(tab, ["1 & 1"])
+  drag_over(tab, ["1 & 3", "2 & 2"])
+  tab.press("n")
+  tab.hover(cell("2 & 3"))
+  expect tab.is_visible("Round 2 of 2") and cells_that_are(tab, "crossed").is_empty()
+}
+
+test "a tap crosses a deal out" {
+  tab = open_blank_tab()
+  tab.add_touch_screen()
+  tab.visit("/")
+  tab.tap(cell("2 & 2"))
+  tab.tap(cell("1 & 1"))
+  expect cells_that_are(tab, "crossed") == ["1 & 1", "2 & 2"]
+}
+
+test "Undo doesn't reach into a round that's over" {
+  tab = open_tab("/")
+  finish_first_round(tab)
+  expect tab.is_disabled("Undo")
+  tab.press("ctrl+z")
+  expect cells_that_are(tab, "crossed").is_empty() and tab.is_visible("Round 2 of 2")
+}
+
+test "a case can be solved with the keyboard alone" {
+  tab = open_tab("/")
+  tab.focus(cell("1 & 1"))
+  for key in ["space", "right", "right", "enter", "right", "space", "n"] { tab.press(key) }
+  expect tab.is_visible("Round 2 of 2")
+  for key in ["home", "space", "i"] { tab.press(key) }
+  expect cells_that_are(tab, "crossed") == ["2 & 3", "3 & 3"]
+  tab.press("n")
+  expect cells_that_are(tab, "found") == ["1 & 2"]
+}
+
+test "the shortcuts work when nothing has the focus, but not in a dialog or after the end" {
+  tab = open_tab("/")
+  tab.press("h")
+  expect tab.attribute("See as Hare", "aria-pressed") == "true"
+  tab.click("Cases")
+  tab.press("i")
+  tab.press("escape")
+  expect cells_that_are(tab, "crossed").is_empty()
+  tab.press("f")
+  expect tab.attribute("See as Fox", "aria-pressed") == "true"
+
+  solve_first_case(tab)
+  tab.press("f")
+  expect tab.count(css(".seen")) == 0
+}
