@@ -93,6 +93,8 @@ pub const all: List<Case> = [
 
 pub fn position_of(name: Str) -> Size? { all.find_where(case => case.name == name) }
 
+pub fn after(name: Str) -> Case? { all.get((try position_of(name)) + 1) }
+
 fn dealt(
   hare: Fact,
   fox: Fact,

@@ -1,6 +1,6 @@
 // The state of the puzzle that's on the screen.
 import extra/undo { History }
-import ./attempt { Verdict }
+import ./attempt { Attempt, Verdict }
 import ./commands { Order }
 import ./deals { Deal }
 import ./hints { Nudge }
@@ -83,6 +83,12 @@ pub helper game(name: Text, puzzle: Puzzle) {
     @nudge = hints.nudge(@attempt)
     @attempt.note_hint()
     save()
+  }
+
+  pub fn start_over() {
+    @attempt = Attempt(puzzle)
+    @history.clear()
+    after_marking()
   }
 
   pub fn obey(order: Order) {

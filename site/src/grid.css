@@ -67,7 +67,7 @@
 .cell.nudged { outline: 4px solid #e2a414; outline-offset: 0; animation: beckon 0.8s 3; }
 .cell.crossed { background: #e7dfcc; }
 .cell.gone { background: #efe6d1; box-shadow: none; cursor: default; }
-.cell.found { background: var(--gold); box-shadow: 0 0 0 3px #fff8, 0 0 24px var(--gold); cursor: default; }
+.cell.found { z-index: 1; background: var(--gold); box-shadow: 0 0 0 3px #fff8, 0 0 24px var(--gold); cursor: default; }
 @media (hover: hover) {
   .cell:is(.open, .crossed):hover { box-shadow: inset 0 0 0 2px var(--ink); }
 }
@@ -106,6 +106,24 @@
 .board .bead.seen.lone { background: none; color: var(--ink); }
 
 .fell-in { inset: auto 7% 7% auto; translate: none; color: #7a6d52; font-size: max(var(--cell) * 0.13, 0.6rem); }
+
+/* In the end, the grid is a map of the puzzle. The longer a deal lasted, the deeper its color. */
+.solved .gone {
+  background: color-mix(in oklab, #8fbfa2 calc(var(--lateness) * 100%), #f3ecd9);
+  transition: background 0.5s calc(var(--lateness) * 0.9s);
+}
+.solved .gone .cross { opacity: 0; }
+.solved .fell-in { inset: 50% auto auto 50%; translate: -50% -50%; color: #2c4a3a; font-size: max(var(--cell) * 0.2, 0.8rem); }
+.answer {
+  position: absolute;
+  inset: 0;
+  display: grid;
+  place-items: center;
+  color: var(--ink);
+  font: 700 calc(var(--cell) * 0.31) / 1 var(--font-figures);
+  white-space: nowrap;
+  word-spacing: -0.15em;
+}
 
 .cross { position: absolute; z-index: 2; inset: 0; width: 100%; height: 100%; pointer-events: none; }
 .cross path { fill: none; stroke: var(--pencil); stroke-width: 6; stroke-linecap: round; }

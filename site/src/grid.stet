@@ -13,17 +13,19 @@ pub view Grid(game: game) {
   live hand = pencil(game)
   live rows = @deck.hare_cards()
   live columns = @deck.fox_cards()
+  live lit: Deal? = if game.attempt.is_solved() { game.attempt.puzzle.truth } else { game.pointed }
 
   <div
     class="board"
     class.roomy={@columns.size <= 4}
     class.dense={@columns.size > 6}
+    class.solved={game.attempt.is_solved()}
     data-lens={game.lens?.name}
     style.--rows={@rows.size}
     style.--columns={@columns.size}
   >
-    <Axis player={:fox} cards={@columns} lit={game.pointed?.fox}/>
-    <Axis player={:hare} cards={@rows} lit={game.pointed?.hare}/>
+    <Axis player={:fox} cards={@columns} lit={@lit?.fox}/>
+    <Axis player={:hare} cards={@rows} lit={@lit?.hare}/>
     <div
       class="cells"
       role="group"
@@ -88,6 +90,7 @@ view Cell(game: game, hand: pencil, deal: Deal) {
   <button
     id={cell_id(deal)}
     class="plain cell {@standing.name}"
+    style.--lateness={F64(@fell_in else 0) / F64(game.attempt.puzzle.rounds.size)}
     class.nudged={game.nudged == deal}
     data-deal={deal.label()}
     aria-label="{deal.label()}: {@description}"
@@ -102,6 +105,8 @@ view Cell(game: game, hand: pencil, deal: Deal) {
   >
     if @fell_in is some(round) {
       <span class="fell-in">"{round}"</span>
+    } else if @standing == :found {
+      <span class="answer">{deal.label()}</span>
     } else {
       <Numbers game={game} deal={deal}/>
     }

@@ -3,8 +3,8 @@ import ./deals { Deal }
 import ./facts { Fact }
 
 pub table Player | title: Str | pronoun: Str | possessive: Str {
-  hare           | "Hare"     | "she"        | "her"
-  fox            | "Fox"      | "he"         | "his"
+  hare           | "Hare"     | "She"        | "her"
+  fox            | "Fox"      | "He"         | "his"
 }
 
 // Which fact each player is told. Everyone knows this much, but only that player hears the number.

@@ -14,7 +14,11 @@ pub view Pad(game: game) {
     </header>
     <Grid game={game}/>
     <p class="verdict" class.wrong={game.verdict is some(:wrong(_, _))} role="status">
-      if game.verdict is some(verdict) { {wording.verdict(verdict, game.attempt)} }
+      if game.attempt.is_solved() {
+        "Each number is the round that ruled a deal out."
+      } else if game.verdict is some(verdict) {
+        {wording.verdict(verdict, game.attempt)}
+      }
     </p>
     if not game.attempt.is_solved() { <Tools game={game}/> }
   </section>

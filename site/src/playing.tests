@@ -1,5 +1,6 @@
 // The steps and questions that the page tests share.
 import test_tabs { BrowserTab, css }
+import ./puzzle { Puzzle }
 
 pub fn cell(label: Str) -> Text { css(".cell[data-deal='{label}']") }
 
@@ -29,4 +30,14 @@ pub fn solve_first_case(tab: BrowserTab) {
   finish_first_round(tab)
   click_cells(tab, ["2 & 3", "3 & 3"])
   tab.click("Turn the cards over")
+}
+
+pub fn play_to_the_end(tab: BrowserTab, puzzle: Puzzle) {
+  for round in puzzle.rounds {
+    for deal in round.before {
+      if round.rules_out(deal) { tab.click(cell(deal.label())) }
+    }
+
+    tab.press("n")
+  }
 }

@@ -3,6 +3,7 @@ import widgets/shortcuts
 import ./cases { Case }
 import ./coach { Coach }
 import ./commands
+import ./ending { Ending }
 import ./game { game }
 import ./pad { Pad }
 import ./scene { Scene }
@@ -22,7 +23,11 @@ pub view Table(case: Case, children: view()) {
       <div class="story">
         <Brief case={case}/>
         <Scene game={@current}/>
-        if not @current.attempt.is_solved() { <Coach game={@current} is_guided={case.is_guided}/> }
+        if @current.attempt.is_solved() {
+          <Ending game={@current} case={case}/>
+        } else {
+          <Coach game={@current} is_guided={case.is_guided}/>
+        }
       </div>
       <Pad game={@current}/>
     </main>

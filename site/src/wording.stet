@@ -4,6 +4,8 @@ import ./deals { Deal, Deck }
 import ./facts { Fact }
 import ./hints { Nudge }
 import ./knowledge { Ears, Player }
+import ./puzzle { Puzzle }
+import ./recap
 
 pub fn deck(deck: Deck) -> Text {
   "Cards run from {deck.lowest} to {deck.highest}. {deck.pairing.description}."
@@ -92,4 +94,20 @@ fn some_of(deals: [Deal]) -> Text {
     [first, second] => "{first.label()} and {second.label()}"
     else => "{deals[0].label()} and {deals.size - 1} more"
   }
+}
+
+pub fn story(puzzle: Puzzle, player: Player) -> Text {
+  heard = puzzle.setup.briefing.fact(player).phrase(puzzle.truth)
+  others = match recap.doubts(puzzle, player).size {
+    0 => "no other deal"
+    count => count.with_noun("other deal", "other deals")
+  }
+
+  when = match recap.first_twitch(puzzle, player) {
+    some(1) => "from the start"
+    some(round) => "by round {round}"
+    none => "only when you did"
+  }
+
+  "{player.title} heard “{heard}”, which fitted {others}. {player.pronoun} knew {when}."
 }
