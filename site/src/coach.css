@@ -22,7 +22,7 @@ li {
   display: flex;
   flex-wrap: wrap;
   align-items: center;
-  gap: 0 0.65rem;
+  gap: 0 0.45rem;
   margin: 0;
   padding: 2px 0.6rem 2px 2px;
   border-radius: 0.9rem;
@@ -34,13 +34,13 @@ li {
   place-items: center;
   width: 1.5rem;
   height: 1.5rem;
-  margin-right: -0.25rem;
   border-radius: 50%;
   background: oklch(0.5 0.13 var(--hue));
   color: white;
 }
 .lone .heard { background: var(--paper); color: var(--ink); }
 .deal { white-space: nowrap; word-spacing: -0.12em; }
+.deal + .deal { padding-left: 0.45rem; border-left: 1px solid #ffffff38; }
 .crossed { color: var(--mist); text-decoration: line-through 2px #f0777c; }
 .none, .aside { color: var(--mist); font-size: 0.8rem; font-style: italic; }
 

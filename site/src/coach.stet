@@ -25,13 +25,22 @@ pub view Coach(game: game, is_guided: Bool) {
       if game.nudge is some(nudge) { <p class="nudge">{wording.nudge(nudge, game.attempt)}</p> }
     </div>
     if game.lens is some(player) {
-      <Reading game={game} player={player}/>
+      if not is_guided { <Reading game={game} player={player}/> }
       <Piles game={game} player={player}/>
-    } else if is_guided and game.nudge is none {
-      for player in Player.all { <Reading game={game} player={player}/> }
-      <p class="aside">"A deal that you cross out still counts until the round is over."</p>
+    } else if not is_guided and game.nudge is none {
+      <p class="aside">
+        "Hints cost one star in all. Pointing at a deal to see its lookalikes is free."
+      </p>
     }
   </section>
+
+  // This is outside the hints, so that a phone can show it above the grid.
+  if is_guided {
+    <div class="coach">
+      for player in Player.all { <Reading game={game} player={player}/> }
+      <p class="aside">"A deal that you cross out still counts until the round is over."</p>
+    </div>
+  }
 }
 
 view Reading(game: game, player: Player) {

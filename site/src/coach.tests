@@ -94,3 +94,10 @@ test "an explanation defends a deal that was wrongly crossed out, and says when 
   tab.click("Next round")
   expect tab.count(css(".nudge")) == 0
 }
+
+test "an explanation shows its own deal on the table, whatever was pointed at" {
+  tab = open_tab("/")
+  tab.focus(cell("2 & 3"))
+  tab.press("e")
+  expect tab.texts(css(".playing-card text")) == ["1?", "1?"]
+}

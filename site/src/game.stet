@@ -81,6 +81,7 @@ pub helper game(name: Text, puzzle: Puzzle) {
   pub fn ask_for_nudge() {
     if @attempt.is_solved() { return }
     @nudge = hints.nudge(@attempt)
+    @pointed = none
     @attempt.note_hint()
     save()
   }

@@ -103,7 +103,7 @@
   color: white;
   font-size: max(var(--cell) * 0.29, 0.72rem);
 }
-.board .bead.seen.lone { background: none; color: var(--ink); }
+.board .bead.seen.lone { border: 1.5px dashed var(--soft-ink); background: none; color: var(--ink); }
 
 .fell-in { inset: auto 7% 7% auto; translate: none; color: #7a6d52; font-size: max(var(--cell) * 0.13, 0.6rem); }
 

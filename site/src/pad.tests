@@ -40,7 +40,7 @@ test "a wrong check says what kind of mistake there is, until a cross changes" {
 test "a finished round's deals are gone for good" {
   tab = open_tab("/")
   finish_first_round(tab)
-  expect tab.is_visible("Right! That leaves 3 deals.")
+  expect tab.is_visible("Right! 3 deals are left, and now both ears twitch.")
   expect tab.name_of(cell("1 & 3")) == "1 & 3: ruled out in round 1"
   tab.click("Invert")
   expect cells_that_are(tab, "gone") == ["1 & 1", "1 & 3", "2 & 2"]

@@ -39,6 +39,9 @@ pub helper pencil(game: game) {
   // click from the keyboard has no count.
   pub fn click(deal: Deal, event: PointerEvent) {
     if @has_dragged and event.click_count > 0 { return }
+
+    // Safari gives a tapped button no focus, and a finger doesn't hover.
+    game.point_at(deal)
     game.mark([deal], not game.attempt.crossed.has(deal))
   }
 

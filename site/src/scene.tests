@@ -9,8 +9,8 @@ fn drawn_ears(tab: BrowserTab) -> (Int, Int) {
 
 test "the drawing, its caption and the history agree on whose ear twitches" {
   tab = open_tab("/")
-  first = role(:img, "Round 1: Hare’s ear twitches, and Fox’s ear is still")
-  second = role(:img, "Round 2: Hare’s ear twitches, and Fox’s ear twitches")
+  first = role(:img, "Round 1: only Hare’s ear twitches")
+  second = role(:img, "Round 2: both ears twitch")
   expect drawn_ears(tab) == (1, 0)
   expect tab.texts(css(".tell")) == ["Hare’s ear twitches", "Fox’s ear is still"]
   expect tab.is_visible("Round 1 of 2") and tab.is_visible(first) and not tab.is_visible(second)
@@ -44,4 +44,11 @@ test "the table tries on the deal that's pointed at, unless it has gone" {
   finish_first_round(tab)
   tab.hover(cell("1 & 3"))
   expect tab.texts(css(".thought .number")) == ["?", "?"]
+}
+
+test "the history tells stillness from a twitch by Fox alone" {
+  expect open_tab("/?case=two-quiet-ears").is_visible(role(:img, "Round 1: both ears are still"))
+  tab = open_tab("/?case=quick-off-the-mark")
+  expect tab.is_visible(role(:img, "Round 1: only Fox’s ear twitches"))
+    and drawn_ears(tab) == (0, 1)
 }

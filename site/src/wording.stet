@@ -21,7 +21,7 @@ pub fn tally(attempt: Attempt) -> Text {
 pub fn verdict(verdict: Verdict, attempt: Attempt) -> Text {
   match verdict {
     :blank => "Cross out the deals that don’t fit these ears. There’s always at least one."
-    :right => "Right! That leaves {attempt.standing().size.with_noun("deal", "deals")}."
+    :right => "Right! {attempt.standing().size} deals are left, and now {tells(attempt.ears())}."
     :wrong(missed, 0) => "Not yet. {missed.with_noun("more deal has", "more deals have")} to go."
     :wrong(0, mistaken) => "Not yet. You’ve crossed out {still_possible(mistaken)}."
     :wrong(missed, mistaken) =>
@@ -37,7 +37,14 @@ pub fn tell(player: Player, ears: Ears) -> Text {
   "{player.title}’s ear {if ears.twitches(player) { "twitches" } else { "is still" }}"
 }
 
-pub fn tells(ears: Ears) -> Text { "{tell(:hare, ears)}, and {tell(:fox, ears)}" }
+pub fn tells(ears: Ears) -> Str {
+  match (ears.hare, ears.fox) {
+    (true, true) => "both ears twitch"
+    (true, false) => "only Hare’s ear twitches"
+    (false, true) => "only Fox’s ear twitches"
+    (false, false) => "both ears are still"
+  }
+}
 
 // What one ear reveals, and what the solver should do about it.
 pub data Reading { meaning: Text, advice: Text }
