@@ -1,0 +1,77 @@
+// Finds puzzles beyond the twelve cases. It only proposes deals, and Puzzle.play_out decides.
+import random
+import ./deals { Card, Deal, Deck, Pairing }
+import ./facts { Fact }
+import ./knowledge { Briefing, Ears }
+import ./puzzle { Puzzle, Setup }
+
+pub table Length | title: Str | rounds: Str        | fewest: Int | most: Int {
+  short          | "Short"    | "2 rounds"         | 2           | 2
+  medium         | "Medium"   | "3 or 4 rounds"    | 3           | 4
+  long           | "Long"     | "5 rounds or more" | 5           | 99
+}
+
+pub const lowest_cards: List<Card> = [1, 2, 3]
+pub const highest_cards: List<Card> = [4, 5, 6, 7, 8, 9]
+
+// A surprise on a smaller grid than this would be over at a glance.
+const fewest_deals = 10
+
+// Every puzzle that a setup hides, shortest first. Links name a puzzle by its place in this list.
+pub fn puzzles(setup: Setup) -> List<Puzzle> {
+  singled_out(setup.briefing, setup.deck.deals())
+    .filter_map(truth => Puzzle.play_out(setup, truth))
+    .sorted_by(puzzle => (puzzle.rounds.size, puzzle.truth.hare, puzzle.truth.fox))
+}
+
+// Follows each thing that the ears could do next, which is far quicker than playing out each deal.
+fn singled_out(briefing: Briefing, remaining: [Deal]) -> List<Deal> {
+  if remaining.size <= 1 { return remaining }
+
+  var found = List<Deal>()
+  for hare in [false, true] {
+    for fox in [false, true] {
+      after = briefing.survivors(remaining, Ears { hare, fox })
+      if after.size < remaining.size { found += singled_out(briefing, after) }
+    }
+  }
+
+  found
+}
+
+// A random puzzle of this length that `is_wanted`. It's none only if there's no such puzzle.
+pub fn surprise(length: Length, seed: Int, is_wanted: fn(Puzzle) -> Bool) -> Puzzle? {
+  var rng = random.new(seed), candidates = setups()
+  rng.shuffle(edit candidates)
+  for setup in candidates {
+    fitting = puzzles(setup)
+      .filter(puzzle => length.fewest <= puzzle.rounds.size <= length.most and is_wanted(puzzle))
+    if rng.choice(fitting) is some(puzzle) { return puzzle }
+  }
+
+  none
+}
+
+fn setups() -> List<Setup> {
+  var found = List<Setup>()
+  for deck in decks() {
+    for hare in Fact.all {
+      for fox in Fact.all {
+        if hare != fox { found.push(Setup { deck, briefing: Briefing { hare, fox } }) }
+      }
+    }
+  }
+
+  found
+}
+
+fn decks() -> List<Deck> {
+  var found = List<Deck>()
+  for lowest in lowest_cards {
+    for highest in highest_cards {
+      for pairing in Pairing.all { found.push(Deck { lowest, highest, pairing }) }
+    }
+  }
+
+  found.filter(deck => deck.deals().size >= fewest_deals)
+}

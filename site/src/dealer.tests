@@ -1,0 +1,32 @@
+test "the quick search finds just the deals that play out" (setup: Setup) {
+  slow = setup.deck.deals().filter(deal => Puzzle.play_out(setup, deal) is not none)
+  expect puzzles(setup).map(puzzle => puzzle.truth).sorted_by(deal => (deal.hare, deal.fox)) == slow
+}
+
+test "the sum and the product hide eight puzzles, in an order that links rely on" {
+  setup = Setup {
+    deck: Deck { lowest: 1, highest: 9, pairing: :hare_no_higher },
+    briefing: Briefing { hare: :sum, fox: :product },
+  }
+
+  expect puzzles(setup).map(puzzle => "{puzzle.truth.label()} in {puzzle.rounds.size}") == [
+    "1 & 4 in 3", "2 & 2 in 3", "2 & 3 in 4", "1 & 6 in 5",
+    "3 & 4 in 6", "2 & 6 in 7", "4 & 4 in 8", "2 & 8 in 9",
+  ]
+}
+
+test "a surprise has the length that was asked for, and isn't one that's unwanted" {
+  for seed in 0..5 {
+    for (length, fewest, most) in [
+      (Length.short, 2, 2),
+      (Length.medium, 3, 4),
+      (Length.long, 5, 9),
+    ] {
+      first = surprise(length, seed, _ => true) else panic("there's no puzzle")
+      second = surprise(length, seed, puzzle => puzzle != first) else panic("there's only one")
+      expect fewest <= first.rounds.size <= most
+        and fewest <= second.rounds.size <= most
+        and second != first
+    }
+  }
+}
