@@ -60,9 +60,11 @@ h2, h3 { font-family: var(--font-heading); }
 
 .lost { max-width: 30rem; margin: 20vh auto; text-align: center; }
 
-dialog.wide { width: min(56rem, 100vw - 1.2rem); max-width: none; background: #162c26; color: var(--cream); }
-dialog.wide > header { display: flex; align-items: center; justify-content: space-between; }
-dialog.wide h2 { margin: 0; font-size: 1.6rem; }
+dialog.panel { width: min(56rem, 100vw - 1.2rem); max-width: none; background: #162c26; color: var(--cream); }
+/* This one hangs from the top, so that its fields stay put as the list below them changes. */
+dialog.panel.new_deal { max-width: 44rem; max-height: 88dvh; margin-top: 6dvh; }
+dialog.panel > header { display: flex; align-items: center; justify-content: space-between; }
+dialog.panel h2 { margin: 0; font-size: 1.6rem; }
 :root:has(:modal) { overflow: hidden; }
 
 @media (max-width: 54rem) {

@@ -3,6 +3,7 @@ import icons { Icon }
 import ./cases { Case }
 import ./game { game }
 import ./knowledge { Player }
+import ./masthead
 import ./puzzle { Puzzle }
 import ./recap
 import ./wording
@@ -31,6 +32,10 @@ pub view Ending(game: game, case: Case) {
         <a class="button primary" href="?case={next.name}">
           "Next case" <Icon name={icons.arrow_right}/>
         </a>
+      } else {
+        <button class="primary" on.click={masthead.open(:new_deal)}>
+          "Deal another" <Icon name={icons.shuffle}/>
+        </button>
       }
     </footer>
   </section>

@@ -12,6 +12,8 @@ live saved = storage.slot("twitching-ear", Progress {})
 
 pub fn record_of(name: Str) -> Record { @saved.value.records.get(name) else Record {} }
 
+pub fn has_begun(name: Str) -> Bool { @saved.value.records.has(name) }
+
 pub fn save(name: Str, attempt: Attempt) {
   @saved.change(it => it.records.get_or_insert(name, Record {}).update(attempt))
 }

@@ -1,0 +1,123 @@
+// The two ways to get a puzzle that isn't one of the cases: by chance, or by setting the table.
+import router
+import ./cases
+import ./dealer { Length }
+import ./deals { Card, Deck, Pairing }
+import ./facts { Fact }
+import ./knowledge { Briefing }
+import ./links
+import ./progress
+import ./puzzle { Puzzle, Setup }
+import ./stars { Stars }
+
+// These outlast the dialog, so that someone can come back for a table's next puzzle.
+var hare_fact = Fact.gap
+var fox_fact = Fact.product
+var lowest: Card = 1
+var highest: Card = 8
+var pairing = Pairing.hare_lower
+
+pub view NewDeal(current: Str, on.pick) {
+  var notice = ""
+
+  fn deal(length: Length) {
+    seed = Random.below(1 << 30)
+    puzzle = dealer.surprise(length, seed, puzzle => is_fresh(puzzle, current)) else {
+      @notice = "There are no new {length.name} puzzles left to deal you. Well done!"
+      return
+    }
+
+    router.push("?case={links.name_of(puzzle)}")
+    on.pick()
+  }
+
+  <div class="new-deal">
+    <h3>"Take a chance"</h3>
+    <div class="lengths">
+      for length in Length.all {
+        <button on.click={deal(length)}>
+          <b>{length.title}</b> " " <small>{length.rounds}</small>
+        </button>
+      }
+    </div>
+    <p role="status">{@notice}</p>
+    <h3>"Or set the table yourself"</h3>
+    <Choices/>
+    if @hare_fact == @fox_fact {
+      <p class="found">
+        "Tell them different facts, or neither has anything to learn from the other."
+      </p>
+    } else {
+      deck = Deck { lowest: @lowest, highest: @highest, pairing: @pairing }
+      <Found
+        setup={Setup { deck, briefing: Briefing { hare: @hare_fact, fox: @fox_fact } }}
+        on.pick={on.pick()}
+      />
+    }
+  </div>
+}
+
+// A surprise is never one of the cases, nor a puzzle that has been begun.
+fn is_fresh(puzzle: Puzzle, current: Str) -> Bool {
+  name = links.name_of(puzzle)
+  name != current and cases.position_of(name) is none and not progress.has_begun(name)
+}
+
+view Choices() {
+  <div class="choices">
+    <FactChoice label="Hare is told the" fact={edit @hare_fact}/>
+    <FactChoice label="Fox is told the" fact={edit @fox_fact}/>
+    <CardChoice label="Lowest card" cards={dealer.lowest_cards} card={edit @lowest}/>
+    <CardChoice label="Highest card" cards={dealer.highest_cards} card={edit @highest}/>
+    <label class="rule">
+      "House rule"
+      <select value={edit @pairing}>
+        for choice in Pairing.all {
+          <option value={choice.name}>{choice.description}</option>
+        }
+      </select>
+    </label>
+  </div>
+}
+
+view FactChoice(label: Str, edit fact: Fact) {
+  <label>
+    {label}
+    <select value={edit @fact}>
+      for choice in Fact.all { <option value={choice.name}>{choice.noun}</option> }
+    </select>
+    <small>{@fact.meaning}</small>
+  </label>
+}
+
+view CardChoice(label: Str, cards: [Card], edit card: Card) {
+  <label>
+    {label}
+    <select value={edit @card}>
+      for choice in cards { <option value="{choice}">"{choice}"</option> }
+    </select>
+  </label>
+}
+
+view Found(setup: Setup, on.pick) {
+  live puzzles = dealer.puzzles(setup)
+
+  <p class="found" role="status">
+    if @puzzles.is_empty() {
+      "At this table, the ears would never leave you with just one deal. Try another deck or rule."
+    } else {
+      "This table hides {@puzzles.size.with_noun("puzzle", "puzzles")}."
+    }
+  </p>
+  <ul>
+    for at, puzzle in @puzzles key at {
+      name = links.name_of(puzzle)
+      <li>
+        <a href="?case={name}" on.click={on.pick()}>
+          <span>{puzzle.rounds.size.with_noun("round", "rounds")}</span>
+          <Stars count={progress.record_of(name).best_stars}/>
+        </a>
+      </li>
+    }
+  </ul>
+}
