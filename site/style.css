@@ -53,6 +53,10 @@ h2, h3 { font-family: var(--font-heading); }
 .brief h2 small { margin-left: 0.6rem; color: var(--gold); font: 600 0.72rem var(--font-sans); letter-spacing: 0.1em; text-transform: uppercase; white-space: nowrap; }
 .brief p { margin: 0.25rem 0 0; color: var(--mist); font-size: 0.95rem; }
 
+@media (min-width: 1700px) and (min-height: 920px) {
+  :root { font-size: 120%; }
+}
+
 /* The pad stays in view while long hints are scrolled. */
 @media (min-width: 54.01rem) and (min-height: 44rem) {
   .table > section { position: sticky; top: 1rem; }
@@ -74,6 +78,7 @@ dialog.panel h2 { margin: 0; font-size: 1.6rem; }
   /* In one column, the pad comes between the table and whatever is said about it. */
   .story { display: contents; }
   .story > section { order: 1; }
+  .masthead h1 { font-size: 1.3rem; }
   .brief h2 { font-size: 1.5rem; }
   .brief p { font-size: 0.875rem; }
 }

@@ -76,3 +76,33 @@ test "a later case explains an ear only when it's asked to" {
   tab.click("See as Fox")
   expect tab.has_text(css(".reading"), "Fox is in doubt")
 }
+
+test "the help gives the rule and the keys, and closes again" {
+  tab = open_tab("/")
+  tab.click("How to play")
+  expect tab.is_visible("an ear twitches if just one remaining deal fits its owner’s number.")
+  expect tab.has_text(css(".shortcuts"), "Finish the round")
+  tab.click("Close")
+  expect not tab.is_visible(role(:dialog))
+}
+
+test "the largest grid, its hints and the dialogs all fit a small phone" {
+  tab = open_tab("/?case=the-long-silence")
+  tab.resize(340, 700)
+  tab.click("See as Hare")
+  expect not tab.overflows_horizontally(css("html")) and not tab.overflows_horizontally(css(".pad"))
+  for panel in ["Cases", "New deal", "How to play"] {
+    tab.click(panel)
+    expect not tab.overflows_horizontally(role(:dialog))
+    tab.click("Close")
+  }
+}
+
+test "nothing that's pressed at random makes the page panic" {
+  set_time_limit(180s)
+  for address in ["/", "/?case=whose-is-whose", "/?case=nowhere"] {
+    tab = open_tab(address)
+    tab.run_random_steps(40)
+    tab.close()
+  }
+}

@@ -9,6 +9,7 @@ p { margin: 0; font-size: 0.925rem; line-height: 1.4; }
 .asks { display: flex; flex-wrap: wrap; align-items: center; gap: 0.4rem; margin-top: 0.15rem; }
 .label { display: flex; align-items: center; gap: 0.3rem; margin-right: auto; color: var(--gold); font-size: 0.9rem; }
 
+.label small { color: var(--mist); font-size: 0.78rem; }
 .asks button { min-height: 2.1rem; padding-inline: 0.8rem; border: 1px solid #ffffff38; background: none; color: var(--cream); }
 .asks button:hover { background: #ffffff14; }
 .asks button[aria-pressed="true"] { border-color: var(--gold); background: var(--gold); color: var(--ink); }

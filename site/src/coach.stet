@@ -9,7 +9,7 @@ import ./wording
 pub view Coach(game: game, is_guided: Bool) {
   <section class="coach" aria-label="Hints">
     <div class="asks">
-      <span class="label"><Icon name={icons.lightbulb}/>"Hints"</span>
+      <span class="label"><Icon name={icons.lightbulb}/>"Hints" <small>"cost a star"</small></span>
       for player in Player.all {
         <button
           class="small"
@@ -28,9 +28,7 @@ pub view Coach(game: game, is_guided: Bool) {
       if not is_guided { <Reading game={game} player={player}/> }
       <Piles game={game} player={player}/>
     } else if not is_guided and game.nudge is none {
-      <p class="aside">
-        "Hints cost one star in all. Pointing at a deal to see its lookalikes is free."
-      </p>
+      <p class="aside">"Point at a deal to see which others look like it. That’s always free."</p>
     }
   </section>
 

@@ -3,11 +3,13 @@ import icons { Icon }
 import widgets/dialog { Dialog }
 import widgets/tooltips { Tooltips }
 import ./casebook { Casebook }
+import ./help { Help }
 import ./new_deal { NewDeal }
 
 pub table Panel | title: Str {
   cases         | "Cases"
   new_deal      | "New deal"
+  help          | "How to play"
 }
 
 var panel: Panel? = none
@@ -20,6 +22,7 @@ pub view Masthead(current: Str) {
     <h1>"The Twitching Ear"</h1>
     <Opener opens={:cases}><Icon name={icons.layout_grid}/></Opener>
     <Opener opens={:new_deal}><Icon name={icons.shuffle}/></Opener>
+    <Opener opens={:help}><Icon name={icons.circle_help}/></Opener>
   </header>
   if @panel is some(shown) {
     <Dialog class="panel {shown.name}" aria-label={shown.title} on.close={@panel = none}>
@@ -31,6 +34,7 @@ pub view Masthead(current: Str) {
       </header>
       match shown {
         :cases => <Casebook current={current} on.pick={@panel = none}/>
+        :help => <Help/>
         :new_deal => <NewDeal current={current} on.pick={@panel = none}/>
       }
     </Dialog>

@@ -1,6 +1,6 @@
 .rounds { display: flex; flex-wrap: wrap; align-items: center; justify-content: space-between; gap: 0.3rem 1rem; }
 h3 { margin: 0; font-size: 1.35rem; }
-ol { display: flex; gap: 0.25rem; margin: 0; padding: 0; list-style: none; }
+ol { display: flex; flex-wrap: wrap; gap: 0.25rem; margin: 0; padding: 0; list-style: none; }
 
 li {
   display: grid;
@@ -23,3 +23,7 @@ svg { width: 100%; height: 100%; }
 .twitching { fill: var(--gold); stroke: var(--gold); }
 .hare.twitching { rotate: -18deg; }
 .fox.twitching { rotate: 18deg; }
+
+@media (max-width: 30rem) {
+  li { width: 1.85rem; height: 1.65rem; }
+}

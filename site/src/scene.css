@@ -38,6 +38,11 @@ small { display: block; color: #c3d4c8; font-size: 0.8rem; }
 @keyframes turn-over { from { scale: 0 1.25; } 60% { scale: 1.25; } }
 @keyframes arrive { from { opacity: 0; scale: 0.7; } 60% { scale: 1.08; } }
 
+/* In a short window, the picture gives way so that the words under it can be seen. */
+@media (min-width: 54.01rem) {
+  svg { max-height: max(100dvh - 30rem, 12.5rem); }
+}
+
 @media (max-width: 30rem) {
   figcaption { gap: 0 0.5rem; padding-inline: 0.5rem; font-size: 0.8rem; }
   small { font-size: 0.72rem; }

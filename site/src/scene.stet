@@ -63,8 +63,8 @@ view Room() {
 }
 
 view Tabletop() {
-  <ellipse class="rim" cx="280" cy="330" rx="400" ry="92"/>
-  <ellipse class="baize" cx="280" cy="338" rx="396" ry="92"/>
+  <ellipse class="rim" cx="280" cy="330" rx="480" ry="92"/>
+  <ellipse class="baize" cx="280" cy="338" rx="480" ry="92"/>
   <g class="paws hare">
     <ellipse cx="84" cy="262" rx="19" ry="12"/><ellipse cx="134" cy="256" rx="19" ry="12"/>
   </g>

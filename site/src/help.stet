@@ -1,0 +1,43 @@
+// How to play.
+import widgets/shortcuts
+import ./commands
+
+pub view Help() {
+  <div class="help">
+    <div>
+      <h3>"At the table"</h3>
+      <p>
+        "Hare and Fox each have a card, face down, which neither has seen. Each is privately told "
+        "one fact about the pair. You know which fact, but not the number."
+      </p>
+      <p>
+        "In each round, "
+        <b>"an ear twitches if just one remaining deal fits its owner’s number."</b>
+        " Otherwise it’s still. Both ears move at once, and everyone sees them."
+      </p>
+      <h3>"On the grid"</h3>
+      <p>
+        "Each cell is a deal, with the number that " <b class="hare">"Hare"</b>
+        " would hear at its top left, and the one that " <b class="fox">"Fox"</b>
+        " would hear at its bottom right."
+      </p>
+      <p>
+        "Suppose that a cell were the deal. Would both ears do what you see? If not, cross it out. "
+        "Your crosses take effect when the round ends, and then a deal that had company may be alone."
+      </p>
+      <h3>"Stars"</h3>
+      <p>
+        "There’s one for solving a puzzle, one for getting every round right at the first try, "
+        "and one for taking no hints."
+      </p>
+    </div>
+    <div>
+      <h3>"Controls"</h3>
+      <p>
+        "Click or tap a deal to cross it out, or drag the mouse over several. The arrow keys move "
+        "about the grid, and Space crosses out."
+      </p>
+      <shortcuts.Sheet commands={commands.all}/>
+    </div>
+  </div>
+}
