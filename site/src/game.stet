@@ -79,8 +79,9 @@ pub helper game(name: Text, puzzle: Puzzle) {
   }
 
   pub fn ask_for_nudge() {
-    if @attempt.is_solved() { return }
-    @nudge = hints.nudge(@attempt)
+    now = copy @attempt
+    if now.is_solved() { return }
+    @nudge = hints.nudge(now)
     @pointed = none
     @attempt.note_hint()
     save()

@@ -1,5 +1,5 @@
 // What the players know, and what their ears give away. The whole game rests on this file.
-import ./deals { Deal }
+import ./deals { Deal, are_distinct }
 import ./facts { Fact }
 
 pub table Player | title: Str | pronoun: Str | possessive: Str {
@@ -54,6 +54,9 @@ pub fn Briefing.survivors(self, remaining: [Deal], seen: Ears) -> List<Deal> {
     result.has(deal) == (remaining.has(deal) and @ears(deal, remaining) == seen)
   }
 
+  // A deal that was listed twice would pass for its own lookalike.
+  claim if are_distinct(remaining) { are_distinct(result) }
+
   remaining.filter(deal => @ears(deal, remaining) == seen)
 }
 
@@ -69,4 +72,18 @@ pub proof fn a_twitch_never_lies(
   require briefing.ears(truth, remaining).twitches(player)
   require briefing.fact(player).of(guess) == briefing.fact(player).of(truth)
   claim guess == truth
+}
+
+// Nor does a player who is certain keep still: a still ear means that another deal fits too.
+pub proof fn stillness_means_doubt(
+  briefing: Briefing,
+  player: Player,
+  truth: Deal,
+  remaining: [Deal],
+) {
+  require remaining.has(truth) and are_distinct(remaining)
+  require not briefing.ears(truth, remaining).twitches(player)
+  claim any other in remaining {
+    other != truth and briefing.fact(player).of(other) == briefing.fact(player).of(truth)
+  }
 }

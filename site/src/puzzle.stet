@@ -1,5 +1,5 @@
 // A puzzle is a deal, played out round by round until no other is possible.
-import ./deals { Deal, Deck }
+import ./deals { Deal, Deck, are_distinct }
 import ./knowledge { Briefing, Ears }
 
 // All that's public before the cards are dealt.
@@ -27,6 +27,7 @@ pub type Puzzle {
   // last.
   claim @rounds[0].before == @setup.deck.deals()
   claim every at in 1..@rounds.size { @rounds[at].before == @rounds[at - 1].after }
+  claim every round in @rounds { are_distinct(round.before) }
   // The true deal is never ruled out, and it's the only one left after the final round.
   claim every round in @rounds { round.before.has(@truth) and round.after.has(@truth) }
   claim @rounds[@rounds.size - 1].after == [@truth]
@@ -40,7 +41,7 @@ pub fn Puzzle.play_out(setup: Setup, truth: Deal) -> Puzzle? {
   var remaining = setup.deck.deals(), rounds = List<Round>()
   if not remaining.has(truth) { return none }
   loop {
-    invariant remaining.has(truth)
+    invariant remaining.has(truth) and are_distinct(remaining)
     invariant remaining
       == (if rounds.is_empty() { setup.deck.deals() } else { rounds[rounds.size - 1].after })
     invariant rounds.is_empty() or rounds[0].before == setup.deck.deals()
@@ -49,6 +50,7 @@ pub fn Puzzle.play_out(setup: Setup, truth: Deal) -> Puzzle? {
       is_honest(round, setup.briefing, truth)
         and round.before.has(truth)
         and round.after.has(truth)
+        and are_distinct(round.before)
         and round.after.size < round.before.size
     }
 
