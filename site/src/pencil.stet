@@ -52,7 +52,8 @@ pub helper pencil(game: game) {
 
   pub fn steer(event: KeyEvent) {
     if event.alt or event.ctrl or event.meta { return }
-    next = cursor.after_key(event.key, @tab_stop, game.attempt.standing()) else return
+    next =
+      cursor.after_key(event.key, @last_focused else @tab_stop, game.attempt.standing()) else return
     event.prevent_default()
     Window.focus(cell_id(next))
   }

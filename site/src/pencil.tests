@@ -101,3 +101,11 @@ test "the shortcuts work when nothing has the focus, but not in a dialog or afte
   tab.press("f")
   expect tab.count(css(".seen")) == 0
 }
+
+test "the arrows lead back into play from a deal that has just gone" {
+  tab = open_tab("/")
+  click_cells(tab, ["1 & 3", "2 & 2", "1 & 1"])
+  tab.press("n")
+  tab.press("right")
+  expect tab.is_focused(cell("1 & 2"))
+}
