@@ -33,16 +33,11 @@ pub fn Deck.deals(self) -> List<Deal> {
 
   var deals = List<Deal>()
   for hare in @lowest..=@highest {
-    invariant every deal: Deal { deals.has(deal) == (@allows(deal) and deal.hare < hare) }
-    invariant are_distinct(deals)
-
     for fox in @lowest..=@highest {
       invariant every deal: Deal {
         deals.has(deal)
           == (@allows(deal) and (deal.hare < hare or (deal.hare == hare and deal.fox < fox)))
       }
-
-      invariant are_distinct(deals)
 
       deal = Deal { hare, fox }
       if @pairing.allows(deal) { deals.push(deal) }

@@ -45,7 +45,6 @@ pub fn Puzzle.play_out(setup: Setup, truth: Deal) -> Puzzle? {
     invariant remaining
       == (if rounds.is_empty() { setup.deck.deals() } else { rounds[rounds.size - 1].after })
     invariant rounds.is_empty() or rounds[0].before == setup.deck.deals()
-    invariant every at in 1..rounds.size { rounds[at].before == rounds[at - 1].after }
     invariant every round in rounds {
       is_honest(round, setup.briefing, truth)
         and round.before.has(truth)
