@@ -36,6 +36,8 @@ test "seeing as a player groups the deals that look alike to them" {
   expect tab.texts(css(".seen")) == ["2", "3", "4", "4", "5", "6"]
   expect tab.texts(css(".seen.lone")) == ["2", "3", "5", "6"]
   expect knots(tab, ".pile") == ["2.50,0.50", "1.50,1.50"]
+  expect tab.texts(css(".lone h4")) == ["Alone, so her ear would twitch"]
+  expect tab.texts(css(".shared h4")) == ["Alike, so her ear would be still"]
   expect tab.texts(css(".lone .deal")) == ["1 & 1", "1 & 2", "2 & 3", "3 & 3"]
   expect tab.texts(css(".shared .deal")) == ["1 & 3", "2 & 2"]
 
@@ -100,4 +102,18 @@ test "an explanation shows its own deal on the table, whatever was pointed at" {
   tab.focus(cell("2 & 3"))
   tab.press("e")
   expect tab.texts(css(".playing-card text")) == ["1?", "1?"]
+}
+
+test "the threads are in place on a grid whose columns don't begin at 1" {
+  tab = open_tab("/?case=word-gets-round")
+  tab.hover(cell("2 & 4"))
+  expect knots(tab, ".hare") == ["3.30,0.30", "2.30,1.30"]
+  expect knots(tab, ".fox") == ["1.70,1.70", "2.70,1.70", "3.70,1.70"]
+}
+
+test "an explanation counts the lookalikes when there are too many to name" {
+  tab = open_tab("/?case=word-gets-round")
+  click_cells(tab, ["1 & 4"])
+  tab.click("Explain a deal")
+  expect tab.has_text(css(".nudge"), "“lower card 1”, which also fits 3 other deals, so his")
 }

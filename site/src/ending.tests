@@ -58,3 +58,12 @@ test "playing again starts afresh, and a worse result doesn't take stars away" {
   tab.click("Cases")
   expect tab.count(css(".casebook .won")) == 3
 }
+
+test "each kind of hint costs the star for taking none" {
+  for hint in ["See as Hare", "See as Fox", "Explain a deal"] {
+    tab = open_tab("/?case=the-tell", browser: hint)
+    tab.click(hint)
+    solve_first_case(tab)
+    expect tab.texts(css(".awards .won")) == ["Solved", "No slips"]
+  }
+}

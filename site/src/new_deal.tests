@@ -44,3 +44,19 @@ test "a table that can't work says why" {
   expect tab.has_text(css("dialog .found"), "never leave you with just one deal")
   expect tab.count(css("dialog a")) == 0
 }
+
+test "a chance deal is never one that has been begun, and the page says when none is left" {
+  set_time_limit(180s)
+  var records = List<Text>()
+  _ = dealer.surprise(:long, 0, puzzle => {
+    records.push(`"` + links.name_of(puzzle) + `": {}`)
+    false
+  })
+
+  tab = open_tab("/")
+  tab.store(:local, "twitching-ear", `{"records": {` + records.join(", ") + "}}")
+  tab.reload()
+  tab.click("New deal")
+  tab.click("Long 5 rounds or more")
+  expect tab.is_visible("There are no new long puzzles left to deal you. Well done!")
+}

@@ -53,3 +53,19 @@ test "the true deal is the only cell left after the final round" {
   expect cells_that_are(tab, "found") == ["1 & 2"]
   expect tab.texts(css(".fell-in")) == ["1", "1", "1", "2", "2"]
 }
+
+test "the axes have just the cards that each player may hold, and light up under the pointer" {
+  tab = open_tab("/?case=word-gets-round")
+  expect tab.texts(css(".hare .axis-card")) == ["1", "2", "3", "4"]
+  expect tab.texts(css(".fox .axis-card")) == ["2", "3", "4", "5"]
+  tab.hover(cell("2 & 4"))
+  expect tab.texts(css(".hare .lit")) == ["2"] and tab.texts(css(".fox .lit")) == ["4"]
+}
+
+test "each cell is in line with its two cards" {
+  tab = open_tab("/?case=word-gets-round")
+  tab.hover(cell("2 & 4"))
+  box = tab.bounding_box(cell("2 & 4"))
+  (row, column) = (tab.bounding_box(css(".hare .lit")), tab.bounding_box(css(".fox .lit")))
+  expect box.y < row.y < box.y + box.height and box.x < column.x < box.x + box.width
+}

@@ -109,3 +109,12 @@ test "the arrows lead back into play from a deal that has just gone" {
   tab.press("right")
   expect tab.is_focused(cell("1 & 2"))
 }
+
+test "the keys undo and redo an inversion" {
+  tab = open_tab("/")
+  click_cells(tab, ["1 & 2"])
+  for key in ["i", "ctrl+z"] { tab.press(key) }
+  expect cells_that_are(tab, "crossed") == ["1 & 2"]
+  tab.press("ctrl+shift+z")
+  expect cells_that_are(tab, "open") == ["1 & 2"]
+}

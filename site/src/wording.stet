@@ -99,7 +99,7 @@ fn some_of(deals: [Deal]) -> Text {
   match deals {
     [only] => only.label()
     [first, second] => "{first.label()} and {second.label()}"
-    else => "{deals[0].label()} and {deals.size - 1} more"
+    else => "{deals.size} other deals"
   }
 }
 
