@@ -1,5 +1,5 @@
 .ending { display: grid; gap: 0.75rem; animation: rise 0.5s; }
-header, footer { display: flex; flex-wrap: wrap; align-items: center; justify-content: space-between; gap: 0.3rem 1rem; }
+header, .onward { display: flex; flex-wrap: wrap; align-items: center; justify-content: space-between; gap: 0.3rem 1rem; }
 h3 { margin: 0; color: var(--gold); font-size: 1.7rem; outline: none; }
 p { margin: 0 0 0.35rem; font-size: 0.9rem; line-height: 1.35; }
 ul { display: flex; flex-wrap: wrap; gap: 0.25rem; margin: 0; padding: 0; list-style: none; }

@@ -21,10 +21,7 @@ pub view Ending(game: game, case: Case) {
         <Award label="No hints" is_won={not @attempt.has_had_hint}/>
       </ul>
     </header>
-    <div class="stories">
-      for player in Player.all { <Story puzzle={case.puzzle} player={player}/> }
-    </div>
-    <footer>
+    <div class="onward">
       <button class="ghost" on.click={game.start_over()}>
         <Icon name={icons.rotate_ccw}/>"Play again"
       </button>
@@ -37,7 +34,10 @@ pub view Ending(game: game, case: Case) {
           "Deal another" <Icon name={icons.shuffle}/>
         </button>
       }
-    </footer>
+    </div>
+    <div class="stories">
+      for player in Player.all { <Story puzzle={case.puzzle} player={player}/> }
+    </div>
   </section>
 }
 

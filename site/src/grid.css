@@ -7,7 +7,7 @@
     10rem
   );
   display: grid;
-  grid-template: var(--edge) auto / var(--edge) auto;
+  grid-template: max(var(--edge), 3.1rem) auto / var(--edge) auto;
   justify-content: center;
   user-select: none;
 }

@@ -1,4 +1,4 @@
-.scene { margin: 0; overflow: hidden; border-radius: 14px; background: #0b1815; box-shadow: 0 0 0 1px #ffffff14, 0 18px 40px #0005; }
+.scene { container-type: inline-size; margin: 0; overflow: hidden; border-radius: 14px; background: #0b1815; box-shadow: 0 0 0 1px #ffffff14, 0 18px 40px #0005; }
 svg { display: block; width: 100%; }
 text { text-anchor: middle; font-family: var(--font-figures); font-weight: 700; }
 
@@ -43,7 +43,7 @@ small { display: block; color: #c3d4c8; font-size: 0.8rem; }
   svg { max-height: max(100dvh - 30rem, 12.5rem); }
 }
 
-@media (max-width: 30rem) {
+@container (max-width: 28rem) {
   figcaption { gap: 0 0.5rem; padding-inline: 0.5rem; font-size: 0.8rem; }
   small { font-size: 0.72rem; }
   .tell { padding-inline: 0.6rem; }
