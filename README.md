@@ -58,6 +58,7 @@ These hold for every deck, pair of facts and deal.
 - The arithmetic of each fact, and which deals each house rule allows.
 - That no solvable deal is turned down, which is compared with a separate model of the players, and
   that the dealer finds them all.
+- Looking up the round that's being played, which the claims about checks and hints rely on.
 - The counts of mistakes, the stars, the ending's stories, links, saving and undo.
 - All that the page draws and says, and its handling of the mouse, touch and keys. Page tests read
   back the grid, the ears, the threads and the hints, and compare them with answers worked by hand.
