@@ -1,7 +1,7 @@
 // How far the solver has got with a puzzle.
-import ./deals { Deal }
+import ./deals { Deal, are_distinct }
 import ./knowledge { Ears }
-import ./puzzle { Puzzle, Round }
+import ./puzzle { Puzzle, Round, is_honest }
 
 // What a check of the solver's crosses finds. `missed` deals should have been crossed out, and
 // `mistaken` ones shouldn't.
@@ -16,7 +16,9 @@ pub type Attempt {
   pub readonly has_had_hint: Bool,
 }
   claim @rounds_done <= @puzzle.rounds.size
-  claim every deal in @crossed { not @is_solved() and @standing().has(deal) }
+  claim every deal in @crossed {
+    @rounds_done < @puzzle.rounds.size and @left_so_far().has(deal)
+  }
 
 // The other parameters are for resuming an attempt that was saved.
 pub fn Attempt.new(
@@ -30,15 +32,37 @@ pub fn Attempt.new(
   Attempt { puzzle, rounds_done, crossed: [], has_slipped, has_had_hint }
 }
 
-pub fn Attempt.is_solved(self) -> Bool { @rounds_done == @puzzle.rounds.size }
+pub fn Attempt.is_solved(self) -> Bool {
+  claim result == (@left_so_far().size == 1)
+
+  @rounds_done == @puzzle.rounds.size
+}
+
+// What the finished rounds have left. Claims use this so as not to trust the code that finds the
+// current round.
+pub spec fn Attempt.left_so_far(self) -> [Deal] {
+  if @rounds_done == 0 {
+    @puzzle.setup.deck.deals()
+  } else {
+    @puzzle.rounds[@rounds_done - 1].after
+  }
+}
 
 // The position of the round that's being played, or of the final one once the puzzle is solved.
 pub fn Attempt.round_at(self) -> Size { min(@rounds_done, @puzzle.rounds.size - 1) }
 
-pub fn Attempt.round(self) -> read Round { @puzzle.rounds[@round_at()] }
+pub fn Attempt.round(self) -> read Round {
+  claim if @is_solved() { result.after == @left_so_far() } else { result.before == @left_so_far() }
+  claim is_honest(result, @puzzle.setup.briefing, @puzzle.truth)
+
+  @puzzle.rounds[@round_at()]
+}
 
 // The deals that no finished round has ruled out.
 pub fn Attempt.standing(self) -> [Deal] {
+  claim result == @left_so_far()
+  claim are_distinct(result)
+
   if @is_solved() { @round().after } else { @round().before }
 }
 
@@ -88,12 +112,15 @@ pub fn Attempt.missed(self) -> List<Deal> {
 // The deals that are crossed out, but that this round leaves possible.
 pub fn Attempt.mistaken(self) -> List<Deal> { @crossed.filter(deal => @round().after.has(deal)) }
 
+// Whether a deal would make the ears do what the true one does now.
+pub spec fn Attempt.fits_the_ears(self, deal: Deal) -> Bool {
+  briefing = @puzzle.setup.briefing
+  briefing.ears(deal, @left_so_far()) == briefing.ears(@puzzle.truth, @left_so_far())
+}
+
 // Whether the crosses are on just the deals that would have made the ears do something else.
 pub spec fn Attempt.are_crosses_right(self) -> Bool {
-  round = @round()
-  every deal in round.before {
-    @crossed.has(deal) == (@puzzle.setup.briefing.ears(deal, round.before) != round.ears)
-  }
+  every deal in @left_so_far() { @crossed.has(deal) != @fits_the_ears(deal) }
 }
 
 // Finishes the round if its crosses are right. A check with no crosses at all isn't a slip, since
@@ -108,6 +135,12 @@ pub fn Attempt.check(edit self) -> Verdict {
   }
 
   claim identical(@puzzle, old @puzzle)
+
+  // What leaves the grid is what the solver crossed out, and nothing else.
+  claim every deal: Deal {
+    @standing().has(deal)
+      == ((old self).standing().has(deal) and not (result == :right and (old @crossed).has(deal)))
+  }
 
   if @crossed.is_empty() { return :blank }
   wrong = @missed() + @mistaken()

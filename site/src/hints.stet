@@ -42,14 +42,13 @@ pub type Nudge = cross_out(deal: Deal, witness: Player) | bring_back(deal: Deal)
 // A wrong cross comes first, since it shows that something has been misunderstood.
 pub fn nudge(attempt: Attempt) -> Nudge {
   proved require not attempt.is_solved()
-  spec round = attempt.round()
+  spec left = attempt.left_so_far()
   spec briefing = attempt.puzzle.setup.briefing
   claim match result {
-    :cross_out(deal, witness) => round.before.has(deal)
+    :cross_out(deal, witness) => left.has(deal)
       and not attempt.crossed.has(deal)
-      and briefing.ears(deal, round.before).twitches(witness) != round.ears.twitches(witness)
-    :bring_back(deal) =>
-      attempt.crossed.has(deal) and briefing.ears(deal, round.before) == round.ears
+      and briefing.ears(deal, left).twitches(witness) != attempt.ears().twitches(witness)
+    :bring_back(deal) => attempt.crossed.has(deal) and attempt.fits_the_ears(deal)
     :go_on => attempt.are_crosses_right()
   }
 
