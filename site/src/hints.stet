@@ -1,8 +1,8 @@
 // What the hints have to say, apart from how it's worded.
 import ./attempt { Attempt }
-import ./deals { Deal }
+import ./deals { Deal, are_distinct }
 import ./facts { Fact }
-import ./knowledge { Player, lookalikes }
+import ./knowledge { Briefing, Player, lookalikes }
 
 // The deals that give one player the same number, which is to say that they look alike.
 pub data Pile { key number: Int, deals: List<Deal> }
@@ -19,9 +19,21 @@ pub fn piles(fact: Fact, remaining: [Deal]) -> List<Pile> {
     any pile in result { pile.number == fact.of(deal) }
   }
 
+  claim every pile in result { not pile.deals.is_empty() }
+  claim every later in 0..result.size {
+    every earlier in 0..later { result[earlier].number < result[later].number }
+  }
+
   var numbers = List<Int>()
   for at, deal in remaining {
     invariant every seen in remaining[..at] { numbers.has(fact.of(seen)) }
+    invariant every number in numbers {
+      any seen in remaining { fact.of(seen) == number }
+    }
+
+    invariant every later in 0..numbers.size {
+      every earlier in 0..later { numbers[earlier] != numbers[later] }
+    }
 
     if not numbers.has(fact.of(deal)) { numbers.push(fact.of(deal)) }
   }
@@ -30,8 +42,33 @@ pub fn piles(fact: Fact, remaining: [Deal]) -> List<Pile> {
   numbers.map(number => Pile { number, deals: remaining.filter(deal => fact.of(deal) == number) })
 }
 
+// The piles are shelved as "would twitch" or "would be still" by whether they're lone.
+pub proof fn a_lone_pile_means_a_twitch(briefing: Briefing, player: Player, remaining: [Deal]) {
+  claim every pile in piles(briefing.fact(player), remaining) {
+    every deal in pile.deals {
+      pile.is_lone() == briefing.ears(deal, remaining).twitches(player)
+    }
+  }
+}
+
 // The other deals in play that a player can't tell from this one.
 pub fn rivals(attempt: Attempt, player: Player, deal: Deal) -> List<Deal> {
+  spec briefing = attempt.puzzle.setup.briefing
+  spec left = attempt.left_so_far()
+  claim every other: Deal {
+    result.has(other)
+      == (left.has(other)
+        and other != deal
+        and briefing.fact(player).of(other) == briefing.fact(player).of(deal))
+  }
+
+  claim are_distinct(result)
+
+  // An explanation says that an ear would twitch if this list is empty.
+  claim if left.has(deal) {
+    result.is_empty() == briefing.ears(deal, left).twitches(player)
+  }
+
   fact = attempt.puzzle.setup.briefing.fact(player)
   lookalikes(fact, deal, attempt.standing()).filter(other => other != deal)
 }
