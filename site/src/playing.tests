@@ -1,11 +1,14 @@
 // The steps and questions that the page tests share.
 import test_tabs { BrowserTab, css }
+import ./deals { Deal }
 import ./puzzle { Puzzle }
 
 pub fn cell(label: Str) -> Text { css(".cell[data-deal='{label}']") }
 
-pub fn click_cells(tab: BrowserTab, labels: [Str]) {
-  for label in labels { tab.click(cell(label)) }
+pub fn labels(deals: [Deal]) -> List<Text> { deals.map(deal => deal.label()) }
+
+pub fn click_cells(tab: BrowserTab, picked: [Str]) {
+  for label in picked { tab.click(cell(label)) }
 }
 
 // The deals whose cells have this class, in the grid's reading order.

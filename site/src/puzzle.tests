@@ -1,4 +1,5 @@
 import ./deals { Card, Pairing }
+import ./model { histories }
 
 const sum_and_product = Setup {
   deck: Deck { lowest: 1, highest: 9, pairing: :hare_no_higher },
@@ -21,32 +22,6 @@ test "a deal that the solver could never single out isn't a puzzle" {
 
 test "a deal that the deck doesn't allow isn't a puzzle" {
   expect Puzzle.play_out(sum_and_product, Deal { hare: 8, fox: 2 }) is none
-}
-
-// This model follows the players and not the grid. A player is certain in a round if no other deal
-// gives them the same number and the same ears in every earlier round. It returns the ears that
-// each deal would show, round after round.
-fn histories(setup: Setup, round_count: Int) -> Map<Deal, List<Ears>> {
-  var shown = Map.of(setup.deck.deals(), deal => (deal, List<Ears>()))
-  for _ in 0..round_count {
-    earlier = copy shown
-    for deal, history in earlier {
-      var certain = List<Bool>()
-      for fact in [setup.briefing.hare, setup.briefing.fox] {
-        certain.push(
-          earlier.all(
-            (other, its_history) => other == deal
-              or fact.of(other) != fact.of(deal)
-              or its_history != history
-          )
-        )
-      }
-
-      shown[deal] = history + [Ears { hare: certain[0], fox: certain[1] }]
-    }
-  }
-
-  shown
 }
 
 test "the puzzles are just the deals whose history no other deal shares" (

@@ -1,0 +1,65 @@
+// A slow model of the game, for tests to compare with. It mustn't call the code that it checks, in
+// knowledge, puzzle, attempt or hints.
+import ./deals { Deal }
+import ./knowledge { Ears }
+import ./puzzle { Setup }
+
+// This model follows the players and not the grid. A player is certain in a round if no other deal
+// gives them the same number and the same ears in every earlier round. It returns the ears that
+// each deal would show, round after round.
+pub fn histories(setup: Setup, round_count: Int) -> Map<Deal, List<Ears>> {
+  var shown = Map.of(setup.deck.deals(), deal => (deal, List<Ears>()))
+  for _ in 0..round_count {
+    earlier = copy shown
+    for deal, history in earlier {
+      var certain = List<Bool>()
+      for fact in [setup.briefing.hare, setup.briefing.fox] {
+        certain.push(
+          earlier.all(
+            (other, its_history) => other == deal
+              or fact.of(other) != fact.of(deal)
+              or its_history != history
+          )
+        )
+      }
+
+      shown[deal] = history + [Ears { hare: certain[0], fox: certain[1] }]
+    }
+  }
+
+  shown
+}
+
+// No puzzle has this many rounds.
+const enough_rounds = 12
+
+pub type Model { truth: Deal, shown: Map<Deal, List<Ears>> }
+
+pub fn Model.new(setup: Setup, truth: Deal) -> Model {
+  Model { truth, shown: histories(setup, enough_rounds) }
+}
+
+// What a deal would make the ears do, round after round.
+pub fn Model.ears_of(self, deal: Deal) -> List<Ears> {
+  @shown.get(deal) else panic("the deck has no such deal")
+}
+
+pub fn Model.ears(self, rounds_done: Int) -> Ears { @ears_of(@truth)[rounds_done] }
+
+// The deals that agree with the true one for this many rounds, in the grid's reading order.
+pub fn Model.left(self, rounds_done: Int) -> List<Deal> {
+  seen = @ears_of(@truth)
+  @shown.keys().filter(deal => @ears_of(deal)[..rounds_done] == seen[..rounds_done])
+}
+
+// The deals that go in the round after this many.
+pub fn Model.going(self, rounds_done: Int) -> List<Deal> {
+  staying = @left(rounds_done + 1)
+  @left(rounds_done).filter(deal => not staying.has(deal))
+}
+
+pub fn Model.round_count(self) -> Int {
+  var count = 0
+  while @left(count).size > 1 { count += 1 }
+  count
+}

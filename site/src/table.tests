@@ -1,0 +1,126 @@
+// These play whole puzzles on the page, and compare each round with the model.
+import test_tabs { BrowserTab, css, open_tab }
+import ./deals { Deal }
+import ./knowledge { Ears, Player }
+import ./model { Model }
+import ./playing { cell, cells_that_are, click_cells, labels }
+import ./puzzle { Setup }
+import ./dealer
+import ./links
+
+with test_tabs
+
+table in_words(hare: Bool, fox: Bool) -> Str {
+  true  | true  => "both ears twitch"
+  true  | false => "only Hare’s ear twitches"
+  false | true  => "only Fox’s ear twitches"
+  false | false => "both ears are still"
+}
+
+fn twitches_in(tab: BrowserTab, selector: Str) -> (Int, Int) {
+  (tab.count(css(selector.replace("WHO", "hare"))), tab.count(css(selector.replace("WHO", "fox"))))
+}
+
+fn expect_scene(tab: BrowserTab, ears: Ears) {
+  counts = (Int(ears.hare), Int(ears.fox))
+  expect twitches_in(tab, ".scene .WHO .ear.twitching") == counts
+  expect twitches_in(tab, ".scene .WHO .flutter") == counts
+  expect twitches_in(tab, ".seat.WHO .tell.twitching") == counts
+  expect tab.texts(css(".tell")) == [
+    if ears.hare { "Hare’s ear twitches" } else { "Hare’s ear is still" },
+    if ears.fox { "Fox’s ear twitches" } else { "Fox’s ear is still" },
+  ]
+}
+
+// The history has the ears of each round that has begun, and only a number for the rest.
+fn expect_history(tab: BrowserTab, model: Model, rounds_done: Int) {
+  expect tab.count(css(".rounds li")) == model.round_count()
+  for at in 0..model.round_count() {
+    item = ".rounds li:nth-child({at + 1})"
+    expect tab.count(css("{item}[aria-current]")) == Int(at == rounds_done)
+    if at <= rounds_done {
+      ears = model.ears(at)
+      expect tab.name_of(css("{item} svg")) == "Round {at + 1}: {in_words(ears.hare, ears.fox)}"
+      expect twitches_in(tab, "{item} .WHO.twitching") == (Int(ears.hare), Int(ears.fox))
+    } else {
+      expect tab.count(css("{item} *")) == 0 and tab.texts(css(item)) == ["{at + 1}"]
+    }
+  }
+}
+
+fn expect_gone(tab: BrowserTab, model: Model, rounds_done: Int) {
+  expect tab.count(css(".cell.gone")) == model.left(0).size - model.left(rounds_done).size
+  for at in 0..rounds_done {
+    for label in labels(model.going(at)) {
+      expect tab.name_of(cell(label)) == "{label}: ruled out in round {at + 1}"
+    }
+  }
+}
+
+fn expect_views(tab: BrowserTab, model: Model, rounds_done: Int) {
+  for player in Player.all {
+    tab.click("See as {player.title}")
+    is_certain = model.ears(rounds_done).twitches(player)
+    expect tab.has_text(css(".reading.{player.name}"), "is certain") == is_certain
+    expect tab.has_text(css(".reading.{player.name}"), "is in doubt") != is_certain
+
+    left = model.left(rounds_done)
+    lone = labels(left.filter(deal => model.ears_of(deal)[rounds_done].twitches(player)))
+    expect tab.texts(css(".lone .deal")).sorted() == lone
+    expect tab.texts(css(".shared .deal")).sorted() == labels(left).filter(it => not lone.has(it))
+    expect tab.count(css(".seen.lone")) == lone.size
+    expect lone.all(label => tab.count(css("[data-deal='{label}'] .lone")) == 1)
+    tab.click("See as {player.title}")
+  }
+}
+
+fn play_beside_the_model(name: Str, setup: Setup, truth: Deal) {
+  (tab, model) = (open_tab("/?case={name}", browser: name), Model(setup, truth))
+  count = model.round_count()
+  for done in 0..count {
+    (ears, left) = (model.ears(done), model.left(done))
+    expect tab.texts(css(".rounds h3")) == ["Round {done + 1} of {count}"]
+    expect_scene(tab, ears)
+    expect_history(tab, model, done)
+    expect cells_that_are(tab, "open") == labels(left)
+    expect tab.texts(css(".bead.hare")) == left.map(deal => "{setup.briefing.hare.of(deal)}")
+    expect tab.texts(css(".bead.fox")) == left.map(deal => "{setup.briefing.fox.of(deal)}")
+    expect_gone(tab, model, done)
+    if done > 0 {
+      expect tab.texts(css(".verdict"))
+        == ["Right! {left.size} deals are left, and now {in_words(ears.hare, ears.fox)}."]
+    }
+
+    expect_views(tab, model, done)
+
+    // A cross doesn't count until the round is over.
+    click_cells(tab, labels(model.going(done)))
+    expect_scene(tab, ears)
+    expect_views(tab, model, done)
+    tab.click(if done + 1 < count { "Next round" } else { "Turn the cards over" })
+  }
+
+  expect cells_that_are(tab, "found") == [truth.label()]
+  expect tab.texts(css(".face-up text")) == ["{truth.hare}", "{truth.fox}"]
+  expect_scene(tab, model.ears(count))
+  expect_history(tab, model, count)
+  expect_gone(tab, model, count)
+  tab.close()
+}
+
+test "in every round of every case, the page shows the ears and the deals that the model does" {
+  set_time_limit(120s)
+  for case in cases.all {
+    play_beside_the_model(case.name, case.puzzle.setup, case.puzzle.truth)
+  }
+}
+
+test "the page agrees with the model on dealt puzzles too" {
+  set_time_limit(120s)
+  for length in dealer.Length.all {
+    for seed in 0..3 {
+      puzzle = dealer.surprise(length, seed, _ => true) else panic("there's no puzzle")
+      play_beside_the_model(links.name_of(puzzle), puzzle.setup, puzzle.truth)
+    }
+  }
+}
