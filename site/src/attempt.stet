@@ -1,7 +1,7 @@
 // How far the solver has got with a puzzle.
 import ./deals { Deal, are_distinct }
 import ./knowledge { Ears }
-import ./puzzle { Puzzle, Round, is_honest }
+import ./puzzle { Puzzle, Round, gone_for_good, is_honest, same_ears_same_rounds }
 
 // What a check of the solver's crosses finds. `missed` deals should have been crossed out, and
 // `mistaken` ones shouldn't.
@@ -15,9 +15,9 @@ pub type Attempt {
   pub readonly has_slipped: Bool,
   pub readonly has_had_hint: Bool,
 }
-  claim @rounds_done <= @puzzle.rounds.size
+  claim @rounds_done <= @puzzle.round_count()
   claim every deal in @crossed {
-    @rounds_done < @puzzle.rounds.size and @left_so_far().has(deal)
+    @rounds_done < @puzzle.round_count() and @left_so_far().has(deal)
   }
 
 // The other parameters are for resuming an attempt that was saved.
@@ -27,7 +27,7 @@ pub fn Attempt.new(
   has_slipped: Bool = false,
   has_had_hint: Bool = false,
 ) -> Attempt {
-  require rounds_done <= puzzle.rounds.size
+  require rounds_done <= puzzle.round_count()
 
   Attempt { puzzle, rounds_done, crossed: [], has_slipped, has_had_hint }
 }
@@ -35,27 +35,21 @@ pub fn Attempt.new(
 pub fn Attempt.is_solved(self) -> Bool {
   claim result == (@left_so_far().size == 1)
 
-  @rounds_done == @puzzle.rounds.size
+  @rounds_done == @puzzle.round_count()
 }
 
 // What the finished rounds have left. Claims use this so as not to trust the code that finds the
 // current round.
-pub spec fn Attempt.left_so_far(self) -> [Deal] {
-  if @rounds_done == 0 {
-    @puzzle.setup.deck.deals()
-  } else {
-    @puzzle.rounds[@rounds_done - 1].after
-  }
-}
+pub spec fn Attempt.left_so_far(self) -> [Deal] { @puzzle.left_after(@rounds_done) }
 
 // The position of the round that's being played, or of the final one once the puzzle is solved.
-pub fn Attempt.round_at(self) -> Size { min(@rounds_done, @puzzle.rounds.size - 1) }
+pub fn Attempt.round_at(self) -> Size { min(@rounds_done, @puzzle.round_count() - 1) }
 
 pub fn Attempt.round(self) -> read Round {
   claim if @is_solved() { result.after == @left_so_far() } else { result.before == @left_so_far() }
-  claim is_honest(result, @puzzle.setup.briefing, @puzzle.truth)
+  claim is_honest(result, @puzzle.setup.briefing, @puzzle.truth())
 
-  @puzzle.rounds[@round_at()]
+  @puzzle.rounds()[@round_at()]
 }
 
 // The deals that no finished round has ruled out.
@@ -68,15 +62,52 @@ pub fn Attempt.standing(self) -> [Deal] {
 
 // What the ears are doing now. Once one deal is left, both players are certain of it.
 pub fn Attempt.ears(self) -> Ears {
-  claim result == @puzzle.setup.briefing.ears(@puzzle.truth, @standing())
+  claim result == @puzzle.setup.briefing.ears(@puzzle.truth(), @standing())
 
   if @is_solved() { Ears { hare: true, fox: true } } else { @round().ears }
 }
 
+// The next three are how the views learn of the true deal and the rounds, when it's time.
+pub fn Attempt.answer(self) -> Deal? {
+  claim result == (if @is_solved() { some(@puzzle.truth()) } else { none })
+
+  if @is_solved() { @puzzle.truth() } else { none }
+}
+
+// What the ears have done in each round that has begun.
+pub fn Attempt.history(self) -> List<Ears> {
+  claim result.size == min(@rounds_done + 1, @puzzle.round_count())
+  claim every at, ears in result { ears == @puzzle.rounds()[at].ears }
+
+  @puzzle.rounds()[..@round_at() + 1].map(round => round.ears)
+}
+
+// The number of the finished round that ruled a deal out.
+pub fn Attempt.fell_in(self, deal: Deal) -> Int? {
+  claim (result is not none) == (@puzzle.setup.deck.allows(deal) and not @left_so_far().has(deal))
+  claim if result is some(number) {
+    1 <= number <= @rounds_done and @puzzle.rounds()[number - 1].rules_out(deal)
+  }
+
+  proof gone_for_good(@puzzle, @rounds_done, deal)
+  @puzzle.rounds()[..@rounds_done].find_where(round => round.rules_out(deal)).map(at => at + 1)
+}
+
+// Two attempts that have seen the same ears so far get the same answers, whatever was dealt and
+// whatever the ears will do later.
+pub proof fn nothing_is_told_early(one: Attempt, other: Attempt, deal: Deal) {
+  require one.puzzle.setup == other.puzzle.setup and one.rounds_done == other.rounds_done
+  require every at in 0..=one.rounds_done { one.history().get(at) == other.history().get(at) }
+  claim one.standing() == other.standing() and one.ears() == other.ears()
+  claim one.answer() == other.answer() and one.fell_in(deal) == other.fell_in(deal)
+
+  same_ears_same_rounds(one.puzzle, other.puzzle, one.rounds_done)
+}
+
 // Whatever the solver does, the true deal stays on the grid, and in the end it's alone there.
 pub proof fn the_truth_is_left(attempt: Attempt) {
-  claim attempt.standing().has(attempt.puzzle.truth)
-  claim if attempt.is_solved() { attempt.standing() == [attempt.puzzle.truth] }
+  claim attempt.standing().has(attempt.puzzle.truth())
+  claim if attempt.is_solved() { attempt.standing() == [attempt.puzzle.truth()] }
 }
 
 // Replaces this round's crosses, leaving out any deal that isn't in play.
@@ -115,7 +146,7 @@ pub fn Attempt.mistaken(self) -> List<Deal> { @crossed.filter(deal => @round().a
 // Whether a deal would make the ears do what the true one does now.
 pub spec fn Attempt.fits_the_ears(self, deal: Deal) -> Bool {
   briefing = @puzzle.setup.briefing
-  briefing.ears(deal, @left_so_far()) == briefing.ears(@puzzle.truth, @left_so_far())
+  briefing.ears(deal, @left_so_far()) == briefing.ears(@puzzle.truth(), @left_so_far())
 }
 
 // Whether the crosses are on just the deals that would have made the ears do something else.
@@ -129,7 +160,7 @@ pub fn Attempt.check(edit self) -> Verdict {
   claim (result == :right) == (not (old @crossed).is_empty() and (old self).are_crosses_right())
   claim @rounds_done == old @rounds_done + (if result == :right { 1 } else { 0 })
   claim if result == :right {
-    not (old @crossed).has(@puzzle.truth)
+    not (old @crossed).has(@puzzle.truth())
   } else {
     @crossed == old @crossed
   }

@@ -8,6 +8,7 @@ pub view Casebook(current: Str, on.pick) {
   <ol class="casebook">
     for at, case in cases.all {
       (number, puzzle) = (at + 1, case.puzzle)
+      deals = puzzle.setup.deck.deals()
       <li>
         <a
           href="?case={case.name}"
@@ -15,12 +16,12 @@ pub view Casebook(current: Str, on.pick) {
           on.click={on.pick()}
         >
           <svg viewBox={frame(puzzle.setup.deck)} aria-hidden="true">
-            for deal in puzzle.rounds[0].before key deal.label() {
+            for deal in deals key deal.label() {
               <circle cx={deal.fox} cy={deal.hare} r="0.38"/>
             }
           </svg>
           <b>"{number}. {case.title}"</b>
-          <small>"{puzzle.rounds[0].before.size} deals, {puzzle.rounds.size} rounds"</small>
+          <small>"{deals.size} deals, {puzzle.round_count()} rounds"</small>
           <Stars count={progress.record_of(case.name).best_stars}/>
         </a>
       </li>

@@ -21,7 +21,7 @@ const fewest_deals = 10
 pub fn puzzles(setup: Setup) -> List<Puzzle> {
   singled_out(setup.briefing, setup.deck.deals())
     .filter_map(truth => Puzzle.play_out(setup, truth))
-    .sorted_by(puzzle => (puzzle.rounds.size, puzzle.truth.hare, puzzle.truth.fox))
+    .sorted_by(puzzle => (puzzle.round_count(), puzzle.truth().hare, puzzle.truth().fox))
 }
 
 // Follows each thing that the ears could do next, which is far quicker than playing out each deal.
@@ -45,7 +45,7 @@ pub fn surprise(length: Length, seed: Int, is_wanted: fn(Puzzle) -> Bool) -> Puz
   rng.shuffle(edit candidates)
   for setup in candidates {
     fitting = puzzles(setup)
-      .filter(puzzle => length.fewest <= puzzle.rounds.size <= length.most and is_wanted(puzzle))
+      .filter(puzzle => length.fewest <= puzzle.round_count() <= length.most and is_wanted(puzzle))
     if rng.choice(fitting) is some(puzzle) { return puzzle }
   }
 

@@ -1,6 +1,7 @@
 // What's shown once the cards are face up: the stars, where to go next, and each player's story.
 import icons { Icon }
 import ./cases { Case }
+import ./deals { Deal }
 import ./game { game }
 import ./knowledge { Player }
 import ./masthead
@@ -8,13 +9,13 @@ import ./puzzle { Puzzle }
 import ./recap
 import ./wording
 
-pub view Ending(game: game, case: Case) {
+pub view Ending(game: game, case: Case, answer: Deal) {
   live attempt = game.attempt
 
   <section class="ending" aria-label="The solution">
     <header>
       // The button that had the focus has just gone.
-      <h3 tabindex="-1" autofocus>"It was {case.puzzle.truth.label()}!"</h3>
+      <h3 tabindex="-1" autofocus>"It was {answer.label()}!"</h3>
       <ul class="awards">
         <Award label="Solved" is_won={true}/>
         <Award label="No slips" is_won={not @attempt.has_slipped}/>
@@ -36,7 +37,9 @@ pub view Ending(game: game, case: Case) {
       }
     </div>
     <div class="stories">
-      for player in Player.all { <Story puzzle={case.puzzle} player={player}/> }
+      for player in Player.all {
+        <Story puzzle={case.puzzle} answer={answer} player={player}/>
+      }
     </div>
   </section>
 }
@@ -49,11 +52,14 @@ view Award(label: Str, is_won: Bool) {
   </li>
 }
 
-view Story(puzzle: Puzzle, player: Player) {
+view Story(puzzle: Puzzle, answer: Deal, player: Player) {
+  live doubts = recap.doubts(puzzle, player)
+  live heard = puzzle.setup.briefing.fact(player).phrase(answer)
+
   <div class="story-of {player.name}">
-    <p>{wording.story(puzzle, player)}</p>
+    <p>{wording.story(player, @heard, @doubts.size, recap.first_twitch(puzzle, player))}</p>
     <ul aria-label="{player.title}’s doubts">
-      for doubt in recap.doubts(puzzle, player) key doubt.deal.label() {
+      for doubt in @doubts key doubt.deal.label() {
         <li><s>{doubt.deal.label()}</s> " round {doubt.round}"</li>
       }
     </ul>

@@ -13,7 +13,7 @@ pub view Grid(game: game) {
   live hand = pencil(game)
   live rows = @deck.hare_cards()
   live columns = @deck.fox_cards()
-  live lit: Deal? = if game.attempt.is_solved() { game.attempt.puzzle.truth } else { game.pointed }
+  live lit: Deal? = game.attempt.answer() else game.pointed
 
   <div
     class="board"
@@ -76,12 +76,7 @@ view Cell(game: game, hand: pencil, deal: Deal) {
   }
 
   live is_in_play = @standing is :open | :crossed
-  live fell_in = if @standing == :gone {
-    game.attempt.puzzle.round_against(deal).map(at => at + 1)
-  } else {
-    none
-  }
-
+  live fell_in = game.attempt.fell_in(deal)
   live description = match @fell_in {
     some(round) => "ruled out in round {round}"
     none => Player.all.map(player => game.briefing.fact(player).phrase(deal)).join(", ")
@@ -90,7 +85,7 @@ view Cell(game: game, hand: pencil, deal: Deal) {
   <button
     id={cell_id(deal)}
     class="plain cell {@standing.name}"
-    style.--lateness={F64(@fell_in else 0) / F64(game.attempt.puzzle.rounds.size)}
+    style.--lateness={F64(@fell_in else 0) / F64(game.attempt.puzzle.round_count())}
     class.nudged={game.nudged == deal}
     data-deal={deal.label()}
     aria-label="{deal.label()}: {@description}"

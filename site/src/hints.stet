@@ -90,7 +90,7 @@ pub fn nudge(attempt: Attempt) -> Nudge {
   }
 
   // Nobody who follows a hint loses the true deal by it.
-  claim if result is :cross_out(deal, _) { deal != attempt.puzzle.truth }
+  claim if result is :cross_out(deal, _) { deal != attempt.puzzle.truth() }
 
   if attempt.mistaken().first() is some(deal) { return :bring_back(deal) }
   deal = attempt.missed().first() else return :go_on

@@ -30,6 +30,13 @@ pub fn Ears.twitches(self, player: Player) -> Bool {
 // The remaining deals that someone who's told `fact` can't tell from `deal`. If that one remains,
 // it's among them.
 pub fn lookalikes(fact: Fact, deal: Deal, remaining: [Deal]) -> List<Deal> {
+  claim every other: Deal {
+    result.has(other) == (remaining.has(other) and fact.of(other) == fact.of(deal))
+  }
+
+  claim result.size == remaining.count(other => fact.of(other) == fact.of(deal))
+  claim if are_distinct(remaining) { are_distinct(result) }
+
   remaining.filter(other => fact.of(other) == fact.of(deal))
 }
 

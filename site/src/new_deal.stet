@@ -114,7 +114,7 @@ view Found(setup: Setup, on.pick) {
       name = links.name_of(puzzle)
       <li>
         <a href="?case={name}" on.click={on.pick()}>
-          <span>{puzzle.rounds.size.with_noun("round", "rounds")}</span>
+          <span>{puzzle.round_count().with_noun("round", "rounds")}</span>
           <Stars count={progress.record_of(name).best_stars}/>
         </a>
       </li>

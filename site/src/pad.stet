@@ -25,7 +25,7 @@ pub view Pad(game: game) {
 }
 
 view Tools(game: game) {
-  live is_final = game.attempt.rounds_done + 1 == game.attempt.puzzle.rounds.size
+  live is_final = game.attempt.rounds_done + 1 == game.attempt.puzzle.round_count()
 
   <footer>
     <button

@@ -16,11 +16,8 @@ pub spec fn is_honest(round: Round, briefing: Briefing, truth: Deal) -> Bool {
     and round.after == briefing.survivors(round.before, round.ears)
 }
 
-pub type Puzzle {
-  pub readonly setup: Setup,
-  pub readonly truth: Deal,
-  pub readonly rounds: List<Round>,
-}
+// The true deal and the rounds are secrets. package.stet says which modules may ask for them.
+pub type Puzzle { pub readonly setup: Setup, truth: Deal, rounds: List<Round> }
   claim @rounds.size > 0
   claim every round in @rounds { is_honest(round, @setup.briefing, @truth) }
   // There's one public history. It starts from the whole deck, and each round goes on from the
@@ -33,6 +30,13 @@ pub type Puzzle {
   claim @rounds[@rounds.size - 1].after == [@truth]
   // No round leaves the solver with nothing to cross out.
   claim every round in @rounds { round.after.size < round.before.size }
+
+pub fn Puzzle.truth(self) -> Deal { @truth }
+
+pub fn Puzzle.rounds(self) -> [Round] { @rounds }
+
+// This much is on the page from the start.
+pub fn Puzzle.round_count(self) -> Size { @rounds.size }
 
 // Returns none if the deck doesn't allow this deal, or if the ears would never single it out.
 pub fn Puzzle.play_out(setup: Setup, truth: Deal) -> Puzzle? {
@@ -67,4 +71,29 @@ pub fn Puzzle.play_out(setup: Setup, truth: Deal) -> Puzzle? {
 // The position of the round that rules a deal out. It's none for the true deal.
 pub fn Puzzle.round_against(self, deal: Deal) -> Size? {
   @rounds.find_where(round => round.rules_out(deal))
+}
+
+// The deals that are possible once this many rounds are over.
+pub spec fn Puzzle.left_after(self, count: Int) -> [Deal] {
+  if count == 0 { @setup.deck.deals() } else { @rounds[count - 1].after }
+}
+
+// A deal is missing just if some round ruled it out, since none ever comes back.
+pub proof fn gone_for_good(puzzle: Puzzle, count: Int, deal: Deal) {
+  require 0 <= count <= puzzle.rounds.size
+  claim if puzzle.left_after(count).has(deal) { puzzle.setup.deck.allows(deal) }
+  claim (any at in 0..count { puzzle.rounds[at].rules_out(deal) })
+    == (puzzle.setup.deck.allows(deal) and not puzzle.left_after(count).has(deal))
+
+  if count > 0 { gone_for_good(puzzle, count - 1, deal) }
+}
+
+// The ears are the whole of the public history: they decide what each round leaves.
+pub proof fn same_ears_same_rounds(one: Puzzle, other: Puzzle, count: Int) {
+  require one.setup == other.setup and 0 <= count <= min(one.rounds.size, other.rounds.size)
+  require every at in 0..count { one.rounds[at].ears == other.rounds[at].ears }
+  claim every at in 0..count { one.rounds[at] == other.rounds[at] }
+  claim one.left_after(count) == other.left_after(count)
+
+  if count > 0 { same_ears_same_rounds(one, other, count - 1) }
 }

@@ -30,7 +30,7 @@ pub fn Record.update(edit self, attempt: Attempt) {
 }
 
 pub fn Record.resume(self, puzzle: Puzzle) -> Attempt {
-  rounds_done = if 0 <= @rounds_done <= puzzle.rounds.size { @rounds_done } else { 0 }
+  rounds_done = if 0 <= @rounds_done <= puzzle.round_count() { @rounds_done } else { 0 }
   var attempt = Attempt(
     puzzle,
     rounds_done: rounds_done,

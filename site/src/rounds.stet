@@ -4,21 +4,21 @@ import ./knowledge { Player }
 import ./wording
 
 pub view Rounds(attempt: Attempt) {
-  live count = attempt.puzzle.rounds.size
+  live count = attempt.puzzle.round_count()
+  live history = attempt.history()
 
   <div class="rounds">
     <h3 aria-live="polite">
       if attempt.is_solved() { "Solved" } else { "Round {attempt.rounds_done + 1} of {@count}" }
     </h3>
     <ol aria-label="Rounds">
-      for at, round in attempt.puzzle.rounds key at {
+      for at in 0..@count {
         <li aria-current={if at == attempt.rounds_done { "step" }}>
-          // What the ears will do in a later round is never put on the page.
-          if at <= attempt.rounds_done {
-            label = "Round {at + 1}: {wording.tells(round.ears)}"
+          if @history.get(at) is some(ears) {
+            label = "Round {at + 1}: {wording.tells(ears)}"
             <svg viewBox="0 0 36 30" role="img" aria-label={label} data-tip={label}>
               for player in Player.all {
-                <Ear player={player} is_twitching={round.ears.twitches(player)}/>
+                <Ear player={player} is_twitching={ears.twitches(player)}/>
               }
             </svg>
           } else {

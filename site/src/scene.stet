@@ -11,7 +11,7 @@ pub view Scene(game: game) {
   live ears = game.attempt.ears()
 
   // The table tries on the deal that's pointed at. It shows the true one only at the end.
-  live shown: Deal? = if @is_solved { some(game.attempt.puzzle.truth) } else { game.supposed }
+  live shown: Deal? = game.attempt.answer() else game.supposed
 
   <figure class="scene" class.solved={@is_solved}>
     <svg viewBox="0 0 560 300" role="img" aria-label="Hare and Fox at a card table">

@@ -23,8 +23,8 @@ pub view Table(case: Case, children: view()) {
       <div class="story">
         <Brief case={case}/>
         <Scene game={@current}/>
-        if @current.attempt.is_solved() {
-          <Ending game={@current} case={case}/>
+        if @current.attempt.answer() is some(answer) {
+          <Ending game={@current} case={case} answer={answer}/>
         } else {
           <Coach game={@current} is_guided={case.is_guided}/>
         }

@@ -4,8 +4,6 @@ import ./deals { Deal, Deck }
 import ./facts { Fact }
 import ./hints { Nudge }
 import ./knowledge { Ears, Player }
-import ./puzzle { Puzzle }
-import ./recap
 
 pub fn deck(deck: Deck) -> Text {
   "Cards run from {deck.lowest} to {deck.highest}. {deck.pairing.description}."
@@ -103,14 +101,13 @@ fn some_of(deals: [Deal]) -> Text {
   }
 }
 
-pub fn story(puzzle: Puzzle, player: Player) -> Text {
-  heard = puzzle.setup.briefing.fact(player).phrase(puzzle.truth)
-  others = match recap.doubts(puzzle, player).size {
+pub fn story(player: Player, heard: Str, doubt_count: Int, first_twitch: Int?) -> Text {
+  others = match doubt_count {
     0 => "no other deal"
     count => count.with_noun("other deal", "other deals")
   }
 
-  when = match recap.first_twitch(puzzle, player) {
+  when = match first_twitch {
     some(1) => "from the start"
     some(round) => "by round {round}"
     none => "only when you did"
