@@ -106,3 +106,36 @@ test "nothing that's pressed at random makes the page panic" {
     tab.close()
   }
 }
+
+// This is what browsers have already saved, so don't edit it to suit a change.
+test "places and stars that were saved earlier are still found" {
+  tab = open_blank_tab()
+  tab.store(
+    :local,
+    "twitching-ear",
+    `{"records": {"two-quiet-ears": {"best_stars": 1}, "gap.product.hare_lower.1.8.2": {"best_stars": 2}, `
+      + `"the-tell": {"rounds_done": 1, "crossed": [{"hare": 2, "fox": 3}], `
+      + `"has_slipped": true, "has_had_hint": false, "best_stars": 0}}}`,
+  )
+  tab.visit("/")
+  expect tab.is_visible("Round 2 of 2") and cells_that_are(tab, "crossed") == ["2 & 3"]
+  click_cells(tab, ["3 & 3"])
+  tab.click("Turn the cards over")
+  expect tab.texts(css(".awards .won")) == ["Solved", "No hints"]
+
+  tab.click("Cases")
+  expect tab.name_of(css(".casebook li:nth-child(2) .stars")) == "1 of 3 stars"
+  tab.click("Close")
+  tab.click("New deal")
+  expect tab.name_of(css("dialog li:nth-child(2) .stars")) == "2 of 3 stars"
+}
+
+test "once every case is solved, a visit opens the first" {
+  tab = open_blank_tab()
+  records = cases.all.map(case => `"` + case.name + `": {"best_stars": 1}`)
+  tab.store(:local, "twitching-ear", `{"records": {` + records.join(", ") + "}}")
+  tab.visit("/")
+  expect heading(tab) == "The tell Case 1 of 12"
+  tab.click("Cases")
+  expect tab.count(css(".casebook .won")) == 12
+}
