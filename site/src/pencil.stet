@@ -2,9 +2,7 @@
 import ./cursor
 import ./deals { Deal }
 import ./game { game }
-
-// A drag does to every deal that it meets what a click would have done to the first.
-data Stroke { start: Deal, is_crossing: Bool }
+import ./stroke { Stroke }
 
 pub fn cell_id(deal: Deal) -> HtmlName { "deal-{deal.hare}-{deal.fox}" }
 
@@ -21,10 +19,7 @@ pub helper pencil(game: game) {
 
   pub fn press(deal: Deal, event: PointerEvent) {
     @has_dragged = false
-
-    // A finger that moves is scrolling the page.
-    if event.button != 0 or event.touch { return }
-    @stroke = Stroke { start: deal, is_crossing: not game.attempt.crossed.has(deal) }
+    if Stroke.begin(deal, game.attempt.crossed.has(deal), event) is some(begun) { @stroke = begun }
   }
 
   pub fn enter(deal: Deal) {

@@ -58,6 +58,16 @@ test "a drag doesn't run on into the next round" {
   expect tab.is_visible("Round 2 of 2") and cells_that_are(tab, "crossed").is_empty()
 }
 
+test "a right click crosses nothing out, and nor does a finger that slides" {
+  tab = open_tab("/")
+  tab.right_click(cell("1 & 1"))
+  tab.hover(cell("1 & 2"))
+  tab.finger_down(cell("1 & 2"), 20.0, 20.0)
+  tab.finger_move(cell("1 & 3"), 20.0, 20.0)
+  tab.finger_up()
+  expect cells_that_are(tab, "open").size == 6
+}
+
 test "a tap crosses a deal out" {
   tab = open_blank_tab()
   tab.add_touch_screen()
