@@ -19,6 +19,8 @@ pub type Attempt {
   claim every deal in @crossed {
     @rounds_done < @puzzle.round_count() and @left_so_far().has(deal)
   }
+  // The crosses are in the grid's order and none is there twice, so they can be counted.
+  claim @crossed == @left_so_far().filter(deal => @crossed.has(deal))
 
 // The other parameters are for resuming an attempt that was saved.
 pub fn Attempt.new(
@@ -122,16 +124,29 @@ pub fn Attempt.set_crosses(edit self, wanted: [Deal]) {
 }
 
 pub fn Attempt.mark(edit self, deals: [Deal], is_crossed: Bool) {
+  claim identical(self, Attempt { ..old self, crossed: @crossed })
+  claim every deal in @standing() {
+    @crossed.has(deal)
+      == (if deals.has(deal) { is_crossed and not @is_solved() } else { (old @crossed).has(deal) })
+  }
+
   @set_crosses(
     if is_crossed { @crossed + deals } else { @crossed.filter(deal => not deals.has(deal)) }
   )
 }
 
 pub fn Attempt.invert(edit self) {
+  claim identical(self, Attempt { ..old self, crossed: @crossed })
+  claim every deal in @standing() {
+    @is_solved() or @crossed.has(deal) != (old @crossed).has(deal)
+  }
+
   @set_crosses(@standing().filter(deal => not @crossed.has(deal)))
 }
 
 pub fn Attempt.note_hint(edit self) {
+  claim identical(self, Attempt { ..old self, has_had_hint: old @has_had_hint or not @is_solved() })
+
   if not @is_solved() { @has_had_hint = true }
 }
 
@@ -165,7 +180,13 @@ pub fn Attempt.check(edit self) -> Verdict {
     @crossed == old @crossed
   }
 
-  claim identical(@puzzle, old @puzzle)
+  claim identical(@puzzle, old @puzzle) and @has_had_hint == old @has_had_hint
+  claim (result == :blank) == (old @crossed).is_empty()
+  claim @has_slipped == (old @has_slipped or result is :wrong(_, _))
+  claim if result is :wrong(missed, mistaken) {
+    missed == @left_so_far().count(deal => not @fits_the_ears(deal) and not @crossed.has(deal))
+      and mistaken == @crossed.count(deal => @fits_the_ears(deal))
+  }
 
   // What leaves the grid is what the solver crossed out, and nothing else.
   claim every deal: Deal {
@@ -188,5 +209,10 @@ pub fn Attempt.check(edit self) -> Verdict {
 
 // There's a star for solving the puzzle, one for passing every check, and one for taking no hint.
 pub fn Attempt.stars(self) -> Int {
+  claim (result == 0) == (not @is_solved())
+  claim (result == 3) == (@is_solved() and not @has_slipped and not @has_had_hint)
+  claim (result == 1) == (@is_solved() and @has_slipped and @has_had_hint)
+  claim 0 <= result <= 3
+
   if @is_solved() { 3 - Int(@has_slipped) - Int(@has_had_hint) } else { 0 }
 }

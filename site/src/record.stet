@@ -40,3 +40,11 @@ pub fn Record.resume(self, puzzle: Puzzle) -> Attempt {
   attempt.set_crosses(@crossed)
   attempt
 }
+
+// A reload neither loses the solver's place nor wipes out a slip or a hint.
+pub fn resumes_as_it_was_left(take record: Record, attempt: Attempt) -> Bool {
+  claim result
+
+  record.update(attempt)
+  record.resume(attempt.puzzle) == attempt
+}
