@@ -3,7 +3,7 @@ import random
 import ./deals { Card, Deal, Deck, Pairing }
 import ./facts { Fact }
 import ./knowledge { Briefing, Ears }
-import ./puzzle { Puzzle, Setup }
+import ./puzzle { Puzzle, Setup, is_singled_out }
 
 pub table Length | title: Str | rounds: Str        | fewest: Int | most: Int {
   short          | "Short"    | "2 rounds"         | 2           | 2
@@ -19,6 +19,11 @@ const fewest_deals = 10
 
 // Every puzzle that a setup hides, shortest first. Links name a puzzle by its place in this list.
 pub fn puzzles(setup: Setup) -> List<Puzzle> {
+  claim every puzzle in result { puzzle.setup == setup }
+  claim every deal: Deal {
+    setup.hides(deal) == any puzzle in result { puzzle.truth() == deal }
+  }
+
   singled_out(setup.briefing, setup.deck.deals())
     .filter_map(truth => Puzzle.play_out(setup, truth))
     .sorted_by(puzzle => (puzzle.round_count(), puzzle.truth().hare, puzzle.truth().fox))
@@ -26,6 +31,10 @@ pub fn puzzles(setup: Setup) -> List<Puzzle> {
 
 // Follows each thing that the ears could do next, which is far quicker than playing out each deal.
 fn singled_out(briefing: Briefing, remaining: [Deal]) -> List<Deal> {
+  claim every deal in remaining {
+    if remaining.size == 1 or is_singled_out(briefing, deal, remaining) { result.has(deal) }
+  }
+
   if remaining.size <= 1 { return remaining }
 
   var found = List<Deal>()

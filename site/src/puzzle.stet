@@ -38,14 +38,28 @@ pub fn Puzzle.rounds(self) -> [Round] { @rounds }
 // This much is on the page from the start.
 pub fn Puzzle.round_count(self) -> Size { @rounds.size }
 
+// Whether the ears would rule something out in each round, until only `truth` is left.
+pub spec fn is_singled_out(briefing: Briefing, truth: Deal, remaining: [Deal]) -> Bool {
+  decreases remaining.size
+
+  after = briefing.survivors(remaining, briefing.ears(truth, remaining))
+  after.size < remaining.size and (after.size == 1 or is_singled_out(briefing, truth, after))
+}
+
+pub spec fn Setup.hides(self, truth: Deal) -> Bool {
+  @deck.allows(truth) and is_singled_out(@briefing, truth, @deck.deals())
+}
+
 // Returns none if the deck doesn't allow this deal, or if the ears would never single it out.
 pub fn Puzzle.play_out(setup: Setup, truth: Deal) -> Puzzle? {
   claim if result is some(puzzle) { puzzle.setup == setup and puzzle.truth == truth }
+  claim (result is not none) == setup.hides(truth)
 
   var remaining = setup.deck.deals(), rounds = List<Round>()
   if not remaining.has(truth) { return none }
   loop {
     invariant remaining.has(truth) and are_distinct(remaining)
+    invariant setup.hides(truth) == is_singled_out(setup.briefing, truth, remaining)
     invariant remaining
       == (if rounds.is_empty() { setup.deck.deals() } else { rounds[rounds.size - 1].after })
     invariant rounds.is_empty() or rounds[0].before == setup.deck.deals()
