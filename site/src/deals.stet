@@ -61,12 +61,30 @@ pub fn Deck.allows(self, deal: Deal) -> Bool {
 pub fn Deal.label(self) -> Text { "{@hare} & {@fox}" }
 
 // The cards that each player may have, from the lowest up.
-pub fn Deck.hare_cards(self) -> List<Card> { in_order(@deals().map(deal => deal.hare)) }
-pub fn Deck.fox_cards(self) -> List<Card> { in_order(@deals().map(deal => deal.fox)) }
+// They're the grid's rows and columns, so every deal has to be covered.
+pub fn Deck.hare_cards(self) -> List<Card> {
+  claim every deal in @deals() { result.has(deal.hare) }
+
+  in_order(@deals().map(deal => deal.hare))
+}
+
+pub fn Deck.fox_cards(self) -> List<Card> {
+  claim every deal in @deals() { result.has(deal.fox) }
+
+  in_order(@deals().map(deal => deal.fox))
+}
 
 fn in_order(cards: [Card]) -> List<Card> {
+  claim every card: Card { result.has(card) == cards.has(card) }
+  claim every at in 1..result.size { result[at - 1] < result[at] }
+
   var distinct = List<Card>()
-  for card in cards.sorted() {
+  sorted = cards.sorted()
+  for done, card in sorted {
+    invariant every other: Card { distinct.has(other) == sorted[..done].has(other) }
+    invariant distinct.last() == sorted[..done].last()
+    invariant every at in 1..distinct.size { distinct[at - 1] < distinct[at] }
+
     if distinct.last() != card { distinct.push(card) }
   }
 

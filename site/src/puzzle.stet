@@ -84,6 +84,10 @@ pub fn Puzzle.play_out(setup: Setup, truth: Deal) -> Puzzle? {
 
 // The position of the round that rules a deal out. It's none for the true deal.
 pub fn Puzzle.round_against(self, deal: Deal) -> Size? {
+  claim (result is not none) == (@setup.deck.allows(deal) and deal != @truth)
+  claim if result is some(at) { at < @rounds.size and @rounds[at].rules_out(deal) }
+
+  proof gone_for_good(self, @rounds.size, deal)
   @rounds.find_where(round => round.rules_out(deal))
 }
 

@@ -8,6 +8,21 @@ pub data Doubt { deal: Deal, round: Int }
 
 // The doubts are in the order that they went.
 pub fn doubts(puzzle: Puzzle, player: Player) -> List<Doubt> {
+  spec fact = puzzle.setup.briefing.fact(player)
+  claim every deal: Deal {
+    (any doubt in result { doubt.deal == deal })
+      == (puzzle.setup.deck.allows(deal)
+        and deal != puzzle.truth()
+        and fact.of(deal) == fact.of(puzzle.truth()))
+  }
+
+  claim every doubt in result {
+    1 <= doubt.round <= puzzle.round_count()
+      and puzzle.rounds()[doubt.round - 1].rules_out(doubt.deal)
+  }
+
+  claim every at in 1..result.size { result[at - 1].round <= result[at].round }
+
   lookalikes(puzzle.setup.briefing.fact(player), puzzle.truth(), puzzle.rounds()[0].before)
     .filter_map(deal => puzzle.round_against(deal).map(at => Doubt { deal, round: at + 1 }))
     .sorted_by(doubt => doubt.round)
