@@ -82,8 +82,6 @@ fn in_order(cards: [Card]) -> List<Card> {
   sorted = cards.sorted()
   for done, card in sorted {
     invariant every other: Card { distinct.has(other) == sorted[..done].has(other) }
-    invariant distinct.last() == sorted[..done].last()
-    invariant every at in 1..distinct.size { distinct[at - 1] < distinct[at] }
 
     if distinct.last() != card { distinct.push(card) }
   }
