@@ -49,6 +49,12 @@ pub proof fn a_lone_pile_means_a_twitch(briefing: Briefing, player: Player, rema
       pile.is_lone() == briefing.ears(deal, remaining).twitches(player)
     }
   }
+
+  // A deal's pile is its lookalikes. Saying so spares the prover a long search.
+  fact = briefing.fact(player)
+  prove every pile in piles(fact, remaining) {
+    every deal in pile.deals { pile.deals == lookalikes(fact, deal, remaining) }
+  }
 }
 
 // The other deals in play that a player can't tell from this one.

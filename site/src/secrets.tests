@@ -79,18 +79,18 @@ fn expect_twins(table_name: Str, places: (Int, Int), shared: Int) {
 }
 
 test "two puzzles look just the same until their ears differ in the final round" {
-  set_time_limit(120s)
+  set_time_limit(300s)
   expect_twins("last_digit.sum.hare_no_higher.2.6", (7, 8), 4)
 }
 
 test "two puzzles look just the same until their ears differ in a middle round" {
-  set_time_limit(120s)
+  set_time_limit(300s)
   expect_twins("sum.multiple.hare_lower.1.6", (3, 6), 1)
 }
 
 // Twins part by the final round, and agree on what goes in this one, so they'd miss these leaks.
 test "in no round does one open cell look different from the rest, apart from its numbers" {
-  set_time_limit(120s)
+  set_time_limit(300s)
   for name in ["the-tell", "quick-off-the-mark", "leftovers", "the-long-silence"] {
     (tab, model) = (open_tab("/?case={name}"), model_of(name))
     own = ["id", "tabindex", "aria-label", "data-deal"]

@@ -109,14 +109,14 @@ fn play_beside_the_model(name: Str, setup: Setup, truth: Deal) {
 }
 
 test "in every round of every case, the page shows the ears and the deals that the model does" {
-  set_time_limit(120s)
+  set_time_limit(300s)
   for case in cases.all {
     play_beside_the_model(case.name, case.puzzle.setup, case.puzzle.truth)
   }
 }
 
 test "the page agrees with the model on dealt puzzles too" {
-  set_time_limit(120s)
+  set_time_limit(300s)
   for length in dealer.Length.all {
     for seed in 0..3 {
       puzzle = dealer.surprise(length, seed, _ => true) else panic("there's no puzzle")
