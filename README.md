@@ -27,8 +27,10 @@ It's written in Stet, whose pages are experimental. It has only been tried in Ch
 1. An ear twitches exactly when one remaining deal fits that player's private fact.
 2. Both players update from the same public history.
 3. The true deal is the only cell left after the final round.
+4. The page doesn't show the answer before the end, or what the ears will do in a later round.
+5. A link that has been sent always leads to the same puzzle, and saved stars stay with theirs.
 
-Where the brief was silent, these were decided:
+The first three are the brief's. Where it was silent, these were also decided:
 
 - Neither player sees either card, not even their own. All they have is their fact and the history.
 - Both ears move at once. So a deal that you cross out still counts until the round is over.
@@ -40,28 +42,70 @@ Where the brief was silent, these were decided:
 
 ## What's proved
 
-These hold for every deck, pair of facts and deal.
+These hold for every deck, pair of facts and deal. They're about the values that the page is given.
+No proof covers what a view draws, or which rule a button calls.
 
-- The three rules hold for every puzzle that can be made. A puzzle starts with each of its deck's
+- Rules 1 to 3 hold for every puzzle that can be made. A puzzle starts with each of its deck's
   deals once, and each round keeps just those that would have caused the ears that were seen.
+- A deal makes a puzzle exactly when the ears single it out, and the dealer's list for a table has
+  every such deal.
 - A player who twitches can't be wrong, and one who is still has another deal that fits.
 - The true deal is never ruled out, and every round rules something out.
+- The deals in play are just those that the finished rounds have left, and the current ears are what
+  the true deal would cause among them. A puzzle counts as solved exactly when one deal is left.
+- The answer is given only once the puzzle is solved, a round's ears only once it has begun, and the
+  round that ruled a deal out only once that's over. Two puzzles at one table whose ears have agreed
+  so far agree on all of these, and on the deals in play.
+- Crossing out, rubbing out and inverting change just the crosses that they should.
 - A check finishes a round exactly when there are crosses, and they're on just the deals that don't
-  fit the ears. So it never passes with the true deal crossed out.
+  fit the ears. Those deals then go, and no others. So it never passes with the true deal crossed
+  out. A check that fails counts the missed and the mistaken deals correctly.
+- A wrong check is a slip, and a blank one isn't. The number of stars follows from whether the puzzle
+  is solved, and whether a slip or a hint was noted.
 - The deal that a hint says to cross out really conflicts with the ear that it names, and is never
   the true deal. One that it says to bring back really fits both ears.
-- Each of a hint's piles has just the deals that give its number, and no deal is left out.
-- Updating a puzzle's record never lowers its best stars.
+- The lookalikes that an explanation is given are just the other deals in play with that number, once
+  each. There are none exactly when that ear would twitch.
+- Each of a hint's piles has just the deals that give its number, and no deal is left out. None is
+  empty or repeated, and a pile has one deal exactly when that deal would make the ear twitch.
+- The ending's doubts are just the other deals that fitted a player's number, with the round that
+  ruled each out, earliest first.
+- Each deal's cards are among the grid's rows and columns.
+- A record gives back the attempt that it was last updated with, and an update never lowers its best
+  stars. Getting it to and from the browser's storage is only tested.
+- A press can begin a drag exactly when it's with the main button, and isn't a finger's. Handing
+  that rule the browser's event is only tested, and with no held button but the main one.
+
+## What the compiler checks
+
+A puzzle's true deal and its rounds are private, and package.stet lets only the rules read them. So a
+view that reads the answer, a later round or the deals that this round rules out doesn't compile.
+The exceptions are a hint's explanation and the ending, and it's only tested that those wait their
+turn. Nothing stops a view from working the answer out for itself, as the solver can.
+
+The number of rounds is no secret, and nor is a puzzle's place in its table's list, which is in its
+link. Someone who reads the source could find the answer from those.
+
+## What's checked as it runs
+
+- A saved record's cards and stars have to be in range, or the page starts as if nothing were saved.
+- Naming a puzzle panics if the dealer doesn't list it, and a case with no solution stops the build.
 
 ## What's only tested
 
-- The arithmetic of each fact, and which deals each house rule allows.
-- That no solvable deal is turned down, which is compared with a separate model of the players, and
-  that the dealer finds them all.
-- Looking up the round that's being played, which the claims about checks and hints rely on.
-- The counts of mistakes, the stars, the ending's stories, links, saving and undo.
-- All that the page draws and says, and its handling of the mouse, touch and keys. Page tests read
-  back the grid, the ears, the threads and the hints, and compare them with answers worked by hand.
+- The arithmetic of each fact, and which deals each house rule allows. The proofs take these as given.
+- That links and saved stars keep their meaning. Each of the 11,024 puzzles that a link can name is
+  pinned by a checksum from a separate program, along with the name that its stars are saved under.
+- That a chance deal has the right length and is new, and the round in which the ending says that a
+  player first knew.
+- What the page shows in each round. All twelve cases and nine dealt puzzles are played through, and
+  the ears, the history, the grid and each player's view are compared with a separate model of the
+  players.
+- That the page gives nothing away. For two pairs of puzzles, the text and a list of attributes have
+  to match until the ears differ. In each round of four cases, no open cell may stand out.
+- Undo, saving, and that each kind of hint costs a star. Generated mixes of moves and reloads are
+  compared with a model, on the first case.
+- The wording, the threads, and the handling of the mouse, touch and keys, by examples worked by hand.
 
 ## The code
 
@@ -69,7 +113,7 @@ It's all in site/src. A view's styles are in the .css file of the same name.
 
 | Part | Files |
 |-|-|
-| The rules, with no vars or views | deals, facts, knowledge, puzzle, attempt, hints, recap, record |
+| The rules, with no vars or views | deals, facts, knowledge, puzzle, attempt, hints, recap, record, stroke |
 | Puzzles | cases, dealer, links |
 | State and input | game, progress, pencil, cursor, commands |
 | The table | app, table, scene, animals, coach, ending, wording |
