@@ -24,6 +24,8 @@ data Notes {
 
 fn Notes.is_solved(self) -> Bool { @rounds_done == 2 }
 
+fn Notes.without_undo(self) -> Notes { Notes { ..self, undone: [], earlier: [] } }
+
 fn Notes.in_play(self) -> List<Text> {
   if @is_solved() { [] } else { going[@rounds_done..].flat_map(deals => deals).sorted() }
 }
@@ -50,7 +52,7 @@ fn take_step(tab: BrowserTab, edit notes: Notes, step: Step) {
   match step {
     :reload => {
       tab.reload()
-      notes = Notes { ..notes, undone: [], earlier: [] }
+      notes = notes.without_undo()
     }
     :play_again => if notes.is_solved() {
       tab.click("Play again")
@@ -130,4 +132,26 @@ test "any mix of moves, undo and reloads leaves the crosses and stars that it sh
 
   tab.click("Cases")
   expect tab.count(css(".casebook .won")) == notes.best_stars
+}
+
+data Turn { is_second_tab: Bool, step: Step }
+type Turns = List<Turn> where it.size <= 12
+
+test "two tabs play one game, whichever of them each move is made in" (turns: Turns) {
+  set_time_limit(180s)
+  tabs = [open_tab("/?case=the-tell"), open_tab("/?case=the-tell")]
+  var notes = [Notes {}, Notes {}]
+  last_turns = [false, true].map(is_second_tab => Turn { is_second_tab, step: :solve_round })
+  for turn in turns + last_turns {
+    (here, there) = (Int(turn.is_second_tab), Int(not turn.is_second_tab))
+    take_step(tabs[here], edit notes[here], turn.step)
+
+    // The other tab's Undo would now erase this one's work.
+    shared = notes[here].without_undo()
+    if shared != notes[there].without_undo() { notes[there] = shared }
+    for at, tab in tabs { expect_notes(tab, notes[at]) }
+  }
+
+  tabs[0].click("Cases")
+  expect tabs[0].count(css(".casebook .won")) == notes[0].best_stars
 }

@@ -17,3 +17,28 @@ test "a tab that was left open doesn't take back another's rounds, slip and hint
   idle.click("Turn the cards over")
   expect idle.texts(css(".awards .won")) == ["Solved"]
 }
+
+// A tab that's frozen, or in the back/forward cache, isn't told of other tabs' saves.
+test "any move in a tab that missed a save just brings it up to date" {
+  for key in ["space", "i", "n", "ctrl+z", "ctrl+shift+z", "h", "f", "e"] {
+    tab = open_tab("/?case=the-tell", browser: key)
+    click_cells(tab, ["1 & 2", "3 & 3"])
+    tab.press("ctrl+z")
+    tab.store(
+      :local,
+      "twitching-ear",
+      `{"records": {"the-tell": {"rounds_done": 1, "crossed": [{"hare": 2, "fox": 3}]}}}`,
+      is_heard: false,
+    )
+
+    tab.press(key)
+    expect tab.texts(css(".rounds h3")) == ["Round 2 of 2"]
+    expect cells_that_are(tab, "crossed") == ["2 & 3"]
+    expect tab.count(css(".nudge, .seen, .verdict.wrong")) == 0
+    expect tab.is_disabled("Undo") and tab.is_disabled("Redo")
+    click_cells(tab, ["3 & 3"])
+    tab.click("Turn the cards over")
+    expect tab.texts(css(".awards .won")) == ["Solved", "No slips", "No hints"]
+    tab.close()
+  }
+}
