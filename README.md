@@ -36,9 +36,10 @@ The first three are the brief's. Where it was silent, these were also decided:
 - Both ears move at once. So a deal that you cross out still counts until the round is over.
 - The final round is the one that leaves one deal, even if nobody has twitched by then. A deal that
   the ears would never single out isn't offered as a puzzle.
-- Your place and your best stars in each puzzle are kept in the browser. If one puzzle is open in two
-  tabs, the place that's kept is from the latest move. Undo goes back to the start of the round, and
-  doesn't outlast a reload.
+- Your place and your best stars in each puzzle are kept in the browser. Two tabs on one puzzle show
+  the same game. If a tab has missed a save, its next move is dropped, and it catches up.
+- Undo goes back to the start of the round, by up to 1,000 steps. It doesn't outlast a reload, a
+  change of puzzle, or a move at this puzzle in another tab.
 
 ## What's proved
 
@@ -71,8 +72,9 @@ No proof covers what a view draws, or which rule a button calls.
 - The ending's doubts are just the other deals that fitted a player's number, with the round that
   ruled each out, earliest first.
 - Each deal's cards are among the grid's rows and columns.
-- A record gives back the attempt that it was last updated with, and an update never lowers its best
-  stars. Getting it to and from the browser's storage is only tested.
+- A move is saved if it was made from the place that's saved, and otherwise changes nothing. The
+  record then gives back the place that it led to, and its best stars never fall. Saying where a tab
+  moved from, and getting records to and from the browser's storage, are only tested.
 - A press can begin a drag exactly when it's with the main button, and isn't a finger's. Handing
   that rule the browser's event is only tested, and with no held button but the main one.
 
@@ -104,7 +106,7 @@ link. Someone who reads the source could find the answer from those.
 - That the page gives nothing away. For two pairs of puzzles, the text and a list of attributes have
   to match until the ears differ. In each round of four cases, no open cell may stand out.
 - Undo, saving, and that each kind of hint costs a star. Generated mixes of moves and reloads are
-  compared with a model, on the first case.
+  compared with a model, on the first case, in one tab and in two.
 - The wording, the threads, and the handling of the mouse, touch and keys, by examples worked by hand.
 
 ## The code

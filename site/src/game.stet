@@ -9,7 +9,11 @@ import ./progress
 import ./puzzle { Puzzle }
 
 pub helper game(name: Text, puzzle: Puzzle) {
-  pub var attempt = progress.record_of(name).resume(puzzle)
+  // This follows what's saved, so every tab has the same one.
+  pub live attempt = progress.record_of(name).resume(puzzle)
+
+  // The attempt that this tab's history, verdict and hints are about.
+  var as_left = copy @attempt
 
   // Undo reaches back only to the start of the round.
   pub var history = History<List<Deal>>.new()
@@ -38,17 +42,18 @@ pub helper game(name: Text, puzzle: Puzzle) {
 
   // A change that `continues` the last one is undone along with it.
   pub fn mark(deals: [Deal], is_crossed: Bool, continues: Bool = false) {
-    before = copy @attempt.crossed
-    @attempt.mark(deals, is_crossed)
-    if @attempt.crossed == before { return }
-    if not continues { @history.record(before) }
-    after_marking()
+    var moved = copy @attempt
+    moved.mark(deals, is_crossed)
+    if moved.crossed == @attempt.crossed { return }
+    if not continues { @history.record(@attempt.crossed) }
+    save_marks(moved)
   }
 
   pub fn invert() {
     @history.record(@attempt.crossed)
-    @attempt.invert()
-    after_marking()
+    var moved = copy @attempt
+    moved.invert()
+    save_marks(moved)
   }
 
   pub fn undo() {
@@ -62,20 +67,20 @@ pub helper game(name: Text, puzzle: Puzzle) {
   }
 
   pub fn check() {
-    @verdict = @attempt.check()
+    var moved = copy @attempt
+    @verdict = moved.check()
     if @verdict == :right {
       @nudge = none
       @history.clear()
     }
 
-    if @attempt.is_solved() { @lens = none }
-    save()
+    if moved.is_solved() { @lens = none }
+    save(moved)
   }
 
   pub fn toggle_lens(player: Player) {
     @lens = if @lens == player { none } else { player }
-    @attempt.note_hint()
-    save()
+    note_hint()
   }
 
   pub fn ask_for_nudge() {
@@ -83,14 +88,12 @@ pub helper game(name: Text, puzzle: Puzzle) {
     if now.is_solved() { return }
     @nudge = hints.nudge(now)
     @pointed = none
-    @attempt.note_hint()
-    save()
+    note_hint()
   }
 
   pub fn start_over() {
-    @attempt = Attempt(puzzle)
     @history.clear()
-    after_marking()
+    save_marks(Attempt(puzzle))
   }
 
   pub fn obey(order: Order) {
@@ -106,16 +109,44 @@ pub helper game(name: Text, puzzle: Puzzle) {
     }
   }
 
-  fn restore(crossed: [Deal]) {
-    @attempt.set_crosses(crossed)
-    after_marking()
+  task follow_other_tabs {
+    restart on @attempt
+
+    catch_up()
   }
 
-  fn after_marking() {
+  fn restore(crossed: [Deal]) {
+    var moved = copy @attempt
+    moved.set_crosses(crossed)
+    save_marks(moved)
+  }
+
+  fn note_hint() {
+    var moved = copy @attempt
+    moved.note_hint()
+    save(moved)
+  }
+
+  fn save_marks(moved: Attempt) {
     @verdict = none
     @nudge = none
-    save()
+    save(moved)
   }
 
-  fn save() { progress.save(name, @attempt) }
+  // A tab that was frozen may only learn here that another has moved.
+  fn save(moved: Attempt) {
+    progress.save(name, @as_left, moved)
+    @as_left = moved
+    catch_up()
+  }
+
+  // After another tab's move, Undo would erase its work, and the verdict and nudge may be untrue.
+  fn catch_up() {
+    if @attempt == @as_left { return }
+    @as_left = @attempt
+    @history.clear()
+    @verdict = none
+    @nudge = none
+    if @attempt.is_solved() or not @attempt.has_had_hint { @lens = none }
+  }
 }

@@ -14,8 +14,8 @@ pub fn record_of(name: Str) -> Record { @saved.value.records.get(name) else Reco
 
 pub fn has_begun(name: Str) -> Bool { @saved.value.records.has(name) }
 
-pub fn save(name: Str, attempt: Attempt) {
-  @saved.change(it => it.records.get_or_insert(name, Record {}).update(attempt))
+pub fn save(name: Str, seen: Attempt, moved: Attempt) {
+  @saved.change(it => it.records.get_or_insert(name, Record {}).note_move(seen, moved))
 }
 
 pub fn first_unsolved() -> Case? {

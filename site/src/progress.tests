@@ -1,5 +1,5 @@
 import test_tabs { css, open_tab }
-import ./playing { cells_that_are, click_cells, finish_first_round }
+import ./playing { cells_that_are, click_cells, finish_first_round, solve_first_case }
 
 with test_tabs
 
@@ -41,4 +41,23 @@ test "any move in a tab that missed a save just brings it up to date" {
     expect tab.texts(css(".awards .won")) == ["Solved", "No slips", "No hints"]
     tab.close()
   }
+}
+
+test "a verdict and the hints go when another tab makes them out of date" {
+  (idle, busy) = (open_tab("/?case=the-tell"), open_tab("/?case=the-tell"))
+  for key in ["i", "n", "h", "e"] { idle.press(key) }
+  expect idle.count(css(".nudge, .verdict.wrong")) == 2
+  busy.press("i")
+  expect idle.count(css(".nudge, .verdict.wrong")) == 0 and idle.count(css(".seen")) == 6
+  solve_first_case(busy)
+  busy.click("Play again")
+  expect cells_that_are(idle, "open").size == 6 and idle.count(css(".seen")) == 0
+}
+
+test "a move in another puzzle leaves this one's Undo alone" {
+  (idle, busy) = (open_tab("/?case=the-tell"), open_tab("/?case=two-quiet-ears"))
+  click_cells(idle, ["1 & 1", "2 & 2"])
+  busy.press("i")
+  idle.click("Undo")
+  expect cells_that_are(idle, "crossed") == ["1 & 1"]
 }

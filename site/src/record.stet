@@ -16,9 +16,24 @@ pub data Record {
 
 pub Record is Json
 
+// Notes a move from `seen` to `moved`. If the record has gone on from `seen`, that was another
+// tab's work, so the move is dropped.
+pub fn Record.note_move(edit self, seen: Attempt, moved: Attempt) {
+  claim if (old self).resume(seen.puzzle) == seen {
+    @resume(moved.puzzle) == moved and @best_stars == max(old @best_stars, moved.stars())
+  } else {
+    identical(self, old self)
+  }
+
+  if @resume(seen.puzzle) == seen { @update(moved) }
+}
+
 // Notes where an attempt stands. Playing again never loses the stars that have been won.
-pub fn Record.update(edit self, attempt: Attempt) {
+fn Record.update(edit self, attempt: Attempt) {
   claim @best_stars == max(old @best_stars, attempt.stars())
+
+  // A reload neither loses the solver's place nor wipes out a slip or a hint.
+  claim @resume(attempt.puzzle) == attempt
 
   self = Record {
     rounds_done: attempt.rounds_done,
@@ -39,12 +54,4 @@ pub fn Record.resume(self, puzzle: Puzzle) -> Attempt {
   )
   attempt.set_crosses(@crossed)
   attempt
-}
-
-// A reload neither loses the solver's place nor wipes out a slip or a hint.
-pub fn resumes_as_it_was_left(take record: Record, attempt: Attempt) -> Bool {
-  claim result
-
-  record.update(attempt)
-  record.resume(attempt.puzzle) == attempt
 }
