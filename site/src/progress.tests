@@ -1,4 +1,4 @@
-import test_tabs { css, open_tab }
+import test_tabs { css, open_blank_tab, open_tab }
 import ./playing { cells_that_are, click_cells, finish_first_round, solve_first_case }
 
 with test_tabs
@@ -60,4 +60,19 @@ test "a move in another puzzle leaves this one's Undo alone" {
   busy.press("i")
   idle.click("Undo")
   expect cells_that_are(idle, "crossed") == ["1 & 1"]
+}
+
+test "one damaged record doesn't cost the other puzzles their stars" {
+  tab = open_blank_tab()
+  tab.store(
+    :local,
+    "twitching-ear",
+    `{"records": {"the-tell": {"best_stars": 3}, "leftovers": {"best_stars": 4}}}`,
+  )
+  tab.visit("/?case=two-quiet-ears")
+  click_cells(tab, ["1 & 1"])
+  tab.reload()
+  tab.click("Cases")
+  expect tab.name_of(css(".casebook li:first-child .stars")) == "3 of 3 stars"
+  expect tab.count(css(".casebook .won")) == 3
 }
