@@ -1,3 +1,4 @@
+import json
 import test_tabs { css, open_blank_tab, open_tab }
 import ./playing { cells_that_are, click_cells, finish_first_round, solve_first_case }
 
@@ -75,4 +76,30 @@ test "one damaged record doesn't cost the other puzzles their stars" {
   tab.click("Cases")
   expect tab.name_of(css(".casebook li:first-child .stars")) == "3 of 3 stars"
   expect tab.count(css(".casebook .won")) == 3
+}
+
+type Field = rounds_done | crossed | has_slipped | has_had_hint | best_stars
+
+test "whatever one record holds, the others keep their places and stars" (
+  field: Field?,
+  junk: json.Sample,
+) {
+  value = json.encode_deep(junk.tree())
+  damaged = if field is some(chosen) { `{"` + chosen.name + `": ` + value + "}" } else { value }
+  tab = open_blank_tab()
+  tab.store(
+    :local,
+    "twitching-ear",
+    `{"records": {"full-house": {"best_stars": 2}, "leftovers": `
+      + damaged
+      + `, "the-tell": {"rounds_done": 1, "crossed": [{"hare": 2, "fox": 3}]}}}`,
+  )
+  tab.visit("/?case=the-tell")
+  tab.press("i")
+  tab.visit("/?case=leftovers")
+  tab.press("i")
+  tab.click("Cases")
+  expect tab.name_of(css(".casebook [href='?case=full-house'] .stars")) == "2 of 3 stars"
+  tab.click(css(".casebook [href='?case=the-tell']"))
+  expect tab.texts(css(".tally")) == ["2 of 3 crossed out"]
 }
