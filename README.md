@@ -90,7 +90,8 @@ link. Someone who reads the source could find the answer from those.
 
 ## What's checked as it runs
 
-- A saved record's cards and stars have to be in range, or the page starts as if nothing were saved.
+- A saved record has to be readable, with its cards and stars in range, or that one puzzle starts
+  afresh. If the saved text isn't a set of records at all, they all do. Neither is announced.
 - Naming a puzzle panics if the dealer doesn't list it, and a case with no solution stops the build.
 
 ## What's only tested

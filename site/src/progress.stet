@@ -6,9 +6,25 @@ import ./cases { Case }
 import ./record { Record }
 
 data Progress { records: Map<Text, Record> = Map() }
-Progress is Json
+Progress is Json { is_saved = true }
 
-live saved = storage.slot("twitching-ear", Progress {})
+data RawProgress { records: Map<Text, json.RawJson> = Map() }
+RawProgress is Json
+
+live saved = storage.slot("twitching-ear", Progress {}, from_text: read_progress)
+
+fn read_progress(text: Str) -> Progress? {
+  if json.try_decode<Progress>(text) is some(whole) { return whole }
+
+  // A record that's damaged mustn't take the rest with it.
+  raw = try json.try_decode<RawProgress>(text)
+  var records = Map<Text, Record>()
+  for name, entry in raw.records {
+    if json.try_decode<Record>(entry.text()) is some(record) { records[name] = record }
+  }
+
+  Progress { records }
+}
 
 pub fn record_of(name: Str) -> Record { @saved.value.records.get(name) else Record {} }
 

@@ -65,17 +65,17 @@ test "a move in another puzzle leaves this one's Undo alone" {
 
 test "one damaged record doesn't cost the other puzzles their stars" {
   tab = open_blank_tab()
-  tab.store(
-    :local,
-    "twitching-ear",
-    `{"records": {"the-tell": {"best_stars": 3}, "leftovers": {"best_stars": 4}}}`,
-  )
+  text = `{"records": {"the-tell": {"best_stars": 3}, "leftovers": {"best_stars": 4}}}`
+  tab.store(:local, "twitching-ear", text)
   tab.visit("/?case=two-quiet-ears")
   click_cells(tab, ["1 & 1"])
   tab.reload()
   tab.click("Cases")
   expect tab.name_of(css(".casebook li:first-child .stars")) == "3 of 3 stars"
   expect tab.count(css(".casebook .won")) == 3
+
+  // What couldn't be read can still be mended by hand.
+  expect tab.stored(:local, "twitching-ear.replaced") == text
 }
 
 type Field = rounds_done | crossed | has_slipped | has_had_hint | best_stars
@@ -102,4 +102,10 @@ test "whatever one record holds, the others keep their places and stars" (
   expect tab.name_of(css(".casebook [href='?case=full-house'] .stars")) == "2 of 3 stars"
   tab.click(css(".casebook [href='?case=the-tell']"))
   expect tab.texts(css(".tally")) == ["2 of 3 crossed out"]
+}
+
+test "a record that's null is left out, and text that's cut short isn't read at all" {
+  text = `{"records": {"leftovers": null, "the-tell": {"best_stars": 3}}}`
+  expect read_progress(text).map(it => it.records.keys().join(" ")) == "the-tell"
+  expect read_progress(text[..40]) is none
 }
