@@ -128,3 +128,10 @@ test "the keys undo and redo an inversion" {
   tab.press("ctrl+shift+z")
   expect cells_that_are(tab, "open") == ["1 & 2"]
 }
+
+test "a quick drag crosses out the deals that it passes between two frames" {
+  tab = open_tab("/?case=the-long-silence")
+  drag_over(tab, ["1 & 1", "1 & 3", "1 & 5"])
+  tab.pointer_up()
+  expect cells_that_are(tab, "crossed") == ["1 & 1", "1 & 2", "1 & 3", "1 & 4", "1 & 5"]
+}
