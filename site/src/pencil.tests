@@ -1,4 +1,5 @@
 import test_tabs { BrowserTab, css, open_blank_tab, open_tab }
+import ./deals { Deck }
 import ./playing { cell, cells_that_are, click_cells, finish_first_round, solve_first_case }
 
 with test_tabs
@@ -134,4 +135,38 @@ test "a quick drag crosses out the deals that it passes between two frames" {
   drag_over(tab, ["1 & 1", "1 & 3", "1 & 5"])
   tab.pointer_up()
   expect cells_that_are(tab, "crossed") == ["1 & 1", "1 & 2", "1 & 3", "1 & 4", "1 & 5"]
+}
+
+// This grid's columns begin at 2 and its rows at 1, so mixing them up would show.
+test "a drag along any row, column or diagonal does in one move what it does cell by cell" {
+  set_time_limit(120s)
+  tab = open_tab("/?case=the-last-digit")
+  deals = Deck { lowest: 1, highest: 6, pairing: :hare_lower }.deals()
+  for from in deals {
+    for to in deals {
+      (down, across) = (to.hare - from.hare, to.fox - from.fox)
+      steps = max(down.abs(), across.abs())
+      if steps < 2 or down % steps != 0 or across % steps != 0 { continue }
+      line = List.filled_by(
+        steps + 1,
+        at => "{from.hare + at * down / steps} & {from.fox + at * across / steps}",
+      )
+
+      drag_over(tab, [from.label(), to.label()])
+      tab.pointer_up()
+      expect line.filter(label => tab.attribute(cell(label), "aria-pressed") == "true") == line
+      expect tab.count(css(".cell.crossed")) == line.size
+      tab.press("ctrl+z")
+      expect tab.count(css(".cell.crossed")) == 0
+    }
+  }
+}
+
+test "a quick drag that overshoots the grid crosses out all that it passed, and no more" {
+  tab = open_tab("/?case=the-last-digit")
+  drag_over(tab, ["3 & 6"])
+  for card in ["6", "2"] { tab.hover(css(".fox .axis-card", text: card)) }
+  tab.hover(cell("1 & 2"))
+  tab.pointer_up()
+  expect cells_that_are(tab, "crossed") == ["1 & 2", "1 & 6", "2 & 6", "3 & 6"]
 }
