@@ -4,6 +4,7 @@ import ./game { game }
 import ./hints
 import ./knowledge { Player }
 import ./pencil { cell_id, pencil }
+import ./stroke { Spot }
 import ./threads { Threads, hue_of }
 
 type Standing = open | crossed | gone | found
@@ -14,6 +15,13 @@ pub view Grid(game: game) {
   live rows = @deck.hare_cards()
   live columns = @deck.fox_cards()
   live lit: Deal? = game.attempt.answer() else game.pointed
+
+  fn spot_of(pointer: PointerEvent) -> Spot {
+    Spot {
+      hare: F64(@rows[0]) - 0.5 + F64(@rows.size) * pointer.y / pointer.height,
+      fox: F64(@columns[0]) - 0.5 + F64(@columns.size) * pointer.x / pointer.width,
+    }
+  }
 
   <div
     class="board"
@@ -31,7 +39,8 @@ pub view Grid(game: game) {
       role="group"
       aria-label="Possible deals"
       on.keydown={@hand.steer(event)}
-      on.pointerleave={game.point_at(none)}
+      on.pointermove={@hand.move_to(spot_of(event))}
+      on.pointerleave={@hand.leave_at(spot_of(event))}
     >
       for hare in @rows {
         for fox in @columns {

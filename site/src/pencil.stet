@@ -2,13 +2,14 @@
 import ./cursor
 import ./deals { Deal }
 import ./game { game }
-import ./stroke { Stroke }
+import ./stroke { Spot, Stroke, is_on_the_way }
 
 pub fn cell_id(deal: Deal) -> HtmlName { "deal-{deal.hare}-{deal.fox}" }
 
 pub helper pencil(game: game) {
   var stroke: Stroke? = none
   var has_dragged = false
+  var last_spot: Spot? = none
   var last_focused: Deal? = none
 
   // The Tab key stops at only this cell.
@@ -19,14 +20,36 @@ pub helper pencil(game: game) {
 
   pub fn press(deal: Deal, event: PointerEvent) {
     @has_dragged = false
+    @last_spot = Spot {
+      hare: F64(deal.hare) - 0.5 + event.y / event.height,
+      fox: F64(deal.fox) - 0.5 + event.x / event.width,
+    }
+
     if Stroke.begin(deal, game.attempt.crossed.has(deal), event) is some(begun) { @stroke = begun }
   }
 
   pub fn enter(deal: Deal) {
     game.point_at(deal)
+    drag_over([deal])
+  }
+
+  // The browser reports the pointer once a frame, so a quick drag passes cells that it never
+  // enters.
+  pub fn move_to(spot: Spot) {
+    from = replace(edit @last_spot, spot) else return
+    drag_over(game.attempt.standing().filter(deal => is_on_the_way(deal, from, spot)))
+  }
+
+  pub fn leave_at(spot: Spot) {
+    move_to(spot)
+    @last_spot = none
+    game.point_at(none)
+  }
+
+  fn drag_over(deals: [Deal]) {
     held = @stroke else return
-    if deal == held.start { return }
-    game.mark([held.start, deal], held.is_crossing, continues: @has_dragged)
+    if deals.all(deal => deal == held.start) { return }
+    game.mark([held.start] + deals, held.is_crossing, continues: @has_dragged)
     @has_dragged = true
   }
 

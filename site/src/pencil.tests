@@ -170,3 +170,11 @@ test "a quick drag that overshoots the grid crosses out all that it passed, and 
   tab.pointer_up()
   expect cells_that_are(tab, "crossed") == ["1 & 2", "1 & 6", "2 & 6", "3 & 6"]
 }
+
+test "a click that wobbles inside its cell is still a click" {
+  tab = open_tab("/")
+  drag_over(tab, ["2 & 3"])
+  tab.point_at(cell("2 & 3"), 12.0, 12.0)
+  tab.pointer_up()
+  expect cells_that_are(tab, "crossed") == ["2 & 3"]
+}

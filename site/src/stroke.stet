@@ -1,4 +1,4 @@
-// Which presses begin a drag over the grid.
+// Which presses begin a drag over the grid, and which deals it passes.
 import ./deals { Deal }
 
 const main_button = 0
@@ -14,4 +14,19 @@ pub fn Stroke.begin(start: Deal, is_crossed: Bool, press: PointerEvent) -> Strok
 
   if press.button != main_button or press.touch { return none }
   Stroke { start, is_crossing: not is_crossed }
+}
+
+// A place on the grid, counted in cards, so the middle of a cell has its deal's own numbers.
+pub data Spot { hare: F64, fox: F64 }
+
+// This is just inside a cell, so a diagonal drag doesn't catch the corners beside it.
+const reach = 0.45
+
+// Whether a straight move goes through this deal's cell.
+pub fn is_on_the_way(deal: Deal, from: Spot, to: Spot) -> Bool {
+  if from == to { return false }
+  (down, across) = (to.hare - from.hare, to.fox - from.fox)
+  (hare, fox) = (F64(deal.hare) - from.hare, F64(deal.fox) - from.fox)
+  nearest = ((hare * down + fox * across) / (down * down + across * across)).clamp(0.0, 1.0)
+  (hare - nearest * down).hypot(fox - nearest * across) < reach
 }
