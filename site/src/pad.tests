@@ -1,4 +1,4 @@
-import test_tabs { css, open_tab }
+import test_tabs { css, open_tab, role, wait }
 import ./playing { cell, cells_that_are, click_cells, finish_first_round, solve_first_case }
 
 with test_tabs
@@ -68,4 +68,12 @@ test "each cell is in line with its two cards" {
   box = tab.bounding_box(cell("2 & 4"))
   (row, column) = (tab.bounding_box(css(".hare .lit")), tab.bounding_box(css(".fox .lit")))
   expect box.y < row.y < box.y + box.height and box.x < column.x < box.x + box.width
+}
+
+test "the keyboard can read what the ears did in an earlier round" {
+  tab = open_tab("/")
+  finish_first_round(tab)
+  tab.press_in("Explain a deal", "tab")
+  wait(1s)
+  expect tab.texts(role(:tooltip)) == ["Round 1: only Hare’s ear twitches"]
 }
