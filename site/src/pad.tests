@@ -77,3 +77,25 @@ test "the keyboard can read what the ears did in an earlier round" {
   wait(1s)
   expect tab.texts(role(:tooltip)) == ["Round 1: only Hare’s ear twitches"]
 }
+
+test "Tab reaches every tooltip, in each round and at the end" {
+  tab = open_tab("/")
+  for going in [["1 & 1", "1 & 3", "2 & 2"][..], ["2 & 3", "3 & 3"][..], []] {
+    // This leaves something to undo and to redo, so that no button is disabled.
+    for key in ["i", "i", "i", "ctrl+z"] { tab.press(key) }
+    tab.hover(css("h1"))
+    tab.focus("Cases")
+    var tips = Set<Text>()
+    for _ in 0..16 {
+      tab.press("tab")
+      wait(1s)
+      for tip in tab.texts(role(:tooltip)) { tips.add(tip) }
+    }
+
+    expect tips.size == tab.count(css("[data-tip]"))
+    click_cells(tab, going)
+    tab.press("n")
+  }
+
+  expect tab.is_visible(css(".ending"))
+}
