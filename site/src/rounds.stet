@@ -16,7 +16,7 @@ pub view Rounds(attempt: Attempt) {
         <li aria-current={if at == attempt.rounds_done { "step" }}>
           if @history.get(at) is some(ears) {
             label = "Round {at + 1}: {wording.tells(ears)}"
-            <svg viewBox="0 0 36 30" role="img" aria-label={label} data-tip={label}>
+            <svg viewBox="0 0 36 30" role="img" aria-label={label} data-tip={label} tabindex="0">
               for player in Player.all {
                 <Ear player={player} is_twitching={ears.twitches(player)}/>
               }
