@@ -64,7 +64,16 @@
 .cell:focus-visible { outline: 3px solid var(--ink); outline-offset: -1px; }
 [data-lens="hare"] .cell.open { background: var(--hare-wash); }
 [data-lens="fox"] .cell.open { background: var(--fox-wash); }
-.cell.nudged { outline: 4px solid #e2a414; outline-offset: 0; animation: beckon 0.8s 3; }
+.cell.nudged::after {
+  content: "";
+  position: absolute;
+  inset: 0;
+  border-radius: inherit;
+  box-shadow: 0 0 0 5px #e2a414;
+  pointer-events: none;
+  forced-color-adjust: none;
+  animation: beckon 0.8s 3;
+}
 .cell.crossed { background: #e7dfcc; }
 .cell.gone { background: #efe6d1; box-shadow: none; cursor: default; }
 .cell.found { z-index: 1; background: var(--gold); box-shadow: 0 0 0 3px #fff8, 0 0 24px var(--gold); cursor: default; }
@@ -134,4 +143,4 @@
 .gone .cross path { stroke: #cbbf9f; transition: stroke 0.4s; }
 
 @keyframes pencil { from { stroke-dashoffset: 1.1; } }
-@keyframes beckon { 50% { outline-offset: 4px; } }
+@keyframes beckon { 50% { inset: -4px; } }
