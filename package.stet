@@ -12,4 +12,8 @@ limits site
   only site/src/game may use site/src/hints.nudge
   only site/src/ending may use site/src/recap.stet
 
+  // Nor can a view make an Attempt that's further on, and ask that.
+  only site/src/game, site/src/record may use site/src/attempt.Attempt.new
+  only site/src/game may use site/src/attempt.Attempt.check, site/src/record.Record.resume, site/src/progress.save
+
 ui site/
