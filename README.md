@@ -59,8 +59,9 @@ No proof covers what a view draws, or which rule a button calls.
   so far agree on all of these, and on the deals in play.
 - Crossing out, rubbing out and inverting change just the crosses that they should.
 - A check finishes a round exactly when there are crosses, and they're on just the deals that don't
-  fit the ears. Those deals then go, and no others. So it never passes with the true deal crossed
-  out. A check that fails counts the missed and the mistaken deals correctly.
+  fit the ears. So it never passes with the true deal crossed out. Those deals then go, and no
+  others, and the next round begins with no crosses. A check that fails counts the missed and the
+  mistaken deals correctly.
 - A wrong check is a slip, and a blank one isn't. The number of stars follows from whether the puzzle
   is solved, and whether a slip or a hint was noted.
 - The deal that a hint says to cross out really conflicts with the ear that it names, and is never
@@ -70,8 +71,8 @@ No proof covers what a view draws, or which rule a button calls.
 - Each of a hint's piles has just the deals that give its number, and no deal is left out. None is
   empty or repeated, and a pile has one deal exactly when that deal would make the ear twitch.
 - The ending's doubts are just the other deals that fitted a player's number, with the round that
-  ruled each out, earliest first.
-- Each deal's cards are among the grid's rows and columns.
+  ruled each out, earliest first. The round in which a player knew is that of their first twitch.
+- Each deal's cards are among the grid's rows and columns, which are in order and never repeated.
 - A move is saved if it was made from the place that's saved, and otherwise changes nothing. The
   record then gives back the place that it led to, and its best stars never fall. Saying where a tab
   moved from, and getting records to and from the browser's storage, are only tested.
@@ -99,8 +100,7 @@ link. Someone who reads the source could find the answer from those.
 - The arithmetic of each fact, and which deals each house rule allows. The proofs take these as given.
 - That links and saved stars keep their meaning. Each of the 11,024 puzzles that a link can name is
   pinned by a checksum from a separate program, along with the name that its stars are saved under.
-- That a chance deal has the right length and is new, and the round in which the ending says that a
-  player first knew.
+- That a chance deal has the right length and is new.
 - What the page shows in each round. All twelve cases and nine dealt puzzles are played through, and
   the ears, the history, the grid and each player's view are compared with a separate model of the
   players.

@@ -175,7 +175,7 @@ pub fn Attempt.check(edit self) -> Verdict {
   claim (result == :right) == (not (old @crossed).is_empty() and (old self).are_crosses_right())
   claim @rounds_done == old @rounds_done + (if result == :right { 1 } else { 0 })
   claim if result == :right {
-    not (old @crossed).has(@puzzle.truth())
+    not (old @crossed).has(@puzzle.truth()) and @crossed.is_empty()
   } else {
     @crossed == old @crossed
   }

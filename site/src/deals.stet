@@ -61,15 +61,17 @@ pub fn Deck.allows(self, deal: Deal) -> Bool {
 pub fn Deal.label(self) -> Text { "{@hare} & {@fox}" }
 
 // The cards that each player may have, from the lowest up.
-// They're the grid's rows and columns, so every deal has to be covered.
+// They're the grid's rows and columns, so every deal has to be covered, and none twice.
 pub fn Deck.hare_cards(self) -> List<Card> {
   claim every deal in @deals() { result.has(deal.hare) }
+  claim every at in 1..result.size { result[at - 1] < result[at] }
 
   in_order(@deals().map(deal => deal.hare))
 }
 
 pub fn Deck.fox_cards(self) -> List<Card> {
   claim every deal in @deals() { result.has(deal.fox) }
+  claim every at in 1..result.size { result[at - 1] < result[at] }
 
   in_order(@deals().map(deal => deal.fox))
 }

@@ -30,5 +30,13 @@ pub fn doubts(puzzle: Puzzle, player: Player) -> List<Doubt> {
 
 // The number of the round in which the player's ear first twitched, if it did before the end.
 pub fn first_twitch(puzzle: Puzzle, player: Player) -> Int? {
+  claim if result is some(number) {
+    1 <= number <= puzzle.round_count() and puzzle.rounds()[number - 1].ears.twitches(player)
+  }
+
+  claim every at, round in puzzle.rounds() {
+    if round.ears.twitches(player) { result is some(number) and number <= at + 1 }
+  }
+
   puzzle.rounds().find_where(round => round.ears.twitches(player)).map(at => at + 1)
 }

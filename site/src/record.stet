@@ -45,6 +45,11 @@ fn Record.update(edit self, attempt: Attempt) {
 }
 
 pub fn Record.resume(self, puzzle: Puzzle) -> Attempt {
+  claim result.puzzle == puzzle
+
+  // A record that doesn't fit its puzzle never gives away a round.
+  claim result.rounds_done == @rounds_done or result.rounds_done == 0
+
   rounds_done = if 0 <= @rounds_done <= puzzle.round_count() { @rounds_done } else { 0 }
   var attempt = Attempt(
     puzzle,
