@@ -61,13 +61,14 @@
   cursor: pointer;
   touch-action: manipulation;
 }
-.cell:focus-visible { outline: 3px solid var(--ink); outline-offset: -1px; }
+.cell:focus-visible { outline: 3px solid var(--ink); outline-offset: -3px; }
 [data-lens="hare"] .cell.open { background: var(--hare-wash); }
 [data-lens="fox"] .cell.open { background: var(--fox-wash); }
 .cell.nudged::after {
   content: "";
   position: absolute;
   inset: 0;
+  z-index: 1;
   border-radius: inherit;
   box-shadow: 0 0 0 5px #e2a414;
   pointer-events: none;
