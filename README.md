@@ -11,6 +11,18 @@ both cards. You watch the ears, and cross out deals on a grid until one is left.
 
 It's written in Stet, whose pages are experimental. It has only been tried in Chromium.
 
+## Questions for the owner
+
+1. **Should the front page's address name its case?** It opens the first unsolved case, and stays as
+   it is. So a friend who's sent it may get another case, and a reload during Play again moves on,
+   though the place is kept. Naming the case would mend both, but a bookmark would then stay on it.
+2. **Should the number of rounds be secret?** It's shown from the start. With the deck and the facts,
+   it fixes the answer in 6,324 of the 11,024 puzzles, for someone who works out every deal. A dealt
+   puzzle's link always does. The lessons of cases 6, 9 and 12 also hint at later rounds.
+3. **Should Undo outlast a reload?** The crosses do, but the steps that led to them aren't saved.
+4. **Will cases be added?** Each would rename a dealt puzzle, and orphan any stars saved for it. A
+   test stops that, so those records would have to be carried over first.
+
 ## How to play
 
 - Each cell is a deal, with the number that each player would hear. If a deal wouldn't make the ears
@@ -28,7 +40,7 @@ It's written in Stet, whose pages are experimental. It has only been tried in Ch
 2. Both players update from the same public history.
 3. The true deal is the only cell left after the final round.
 4. The page doesn't show the answer before the end, or what the ears will do in a later round.
-5. A link that has been sent always leads to the same puzzle, and saved stars stay with theirs.
+5. A link that names a puzzle always leads to that one, and saved stars stay with theirs.
 
 The first three are the brief's. Where it was silent, these were also decided:
 
@@ -37,7 +49,8 @@ The first three are the brief's. Where it was silent, these were also decided:
 - The final round is the one that leaves one deal, even if nobody has twitched by then. A deal that
   the ears would never single out isn't offered as a puzzle.
 - Your place and your best stars in each puzzle are kept in the browser. Two tabs on one puzzle show
-  the same game. If a tab has missed a save, its next move is dropped, and it catches up.
+  the same game. If a tab has missed a save, its next move is dropped, and it catches up. A
+  browser that's killed may lose the last minute of saves.
 - Undo goes back to the start of the round, by up to 1,000 steps. It doesn't outlast a reload, a
   change of puzzle, or a move at this puzzle in another tab.
 
@@ -83,11 +96,9 @@ No proof covers what a view draws, or which rule a button calls.
 
 A puzzle's true deal and its rounds are private, and package.stet lets only the rules read them. So a
 view that reads the answer, a later round or the deals that this round rules out doesn't compile.
-The exceptions are a hint's explanation and the ending, and it's only tested that those wait their
-turn. Nothing stops a view from working the answer out for itself, as the solver can.
-
-The number of rounds is no secret, and nor is a puzzle's place in its table's list, which is in its
-link. Someone who reads the source could find the answer from those.
+Nor does one that makes, resumes or checks an attempt of its own. The exceptions are a hint's
+explanation and the ending, and it's only tested that those wait their turn. Nothing stops a view
+from working the answer out for itself, as the solver can.
 
 ## What's checked as it runs
 
@@ -108,6 +119,9 @@ link. Someone who reads the source could find the answer from those.
   to match until the ears differ. In each round of four cases, no open cell may stand out.
 - Undo, saving, and that each kind of hint costs a star. Generated mixes of moves and reloads are
   compared with a model, on the first case, in one tab and in two.
+- That a damaged record leaves the others alone, on generated JSON.
+- That a drag marks the same cells at any speed, along each straight line of one grid.
+- That Tab reaches every tooltip, and that no highlight in grid.css replaces the focus ring.
 - The wording, the threads, and the handling of the mouse, touch and keys, by examples worked by hand.
 
 ## The code
