@@ -2,7 +2,8 @@
 
 A logic puzzle in a web page. Hare and Fox each have a card, face down, and each is privately told a
 different fact about the pair, such as its sum. In each round, an ear twitches if its owner can name
-both cards. You watch the ears, and cross out deals on a grid until one is left.
+both cards. You watch the ears, and cross out deals on a grid until one is left. At some tables Lynx
+joins them, with no card and a third fact.
 
     stet run --watch    # serves it at http://127.0.0.1:8080
     stet prove          # proves the rules
@@ -11,43 +12,48 @@ both cards. You watch the ears, and cross out deals on a grid until one is left.
 
 It's written in Stet, whose pages are experimental. It has only been tried in Chromium.
 
-## Questions for the owner
+## The owner's decisions
 
-1. **Should the front page's address name its case?** It opens the first unsolved case, and stays as
-   it is. So a friend who's sent it may get another case, and a reload during Play again moves on,
-   though the place is kept. Naming the case would mend both, but a bookmark would then stay on it.
-2. **Should the number of rounds be secret?** It's shown from the start. With the deck and the facts,
-   it fixes the answer in 6,324 of the 11,024 puzzles, for someone who works out every deal. A dealt
-   puzzle's link always does. The lessons of cases 6, 9 and 12 also hint at later rounds.
-3. **Should Undo outlast a reload?** The crosses do, but the steps that led to them aren't saved.
-4. **Will cases be added?** Each would rename a dealt puzzle, and orphan any stars saved for it. A
-   test stops that, so those records would have to be carried over first.
+1. The front page's address stays as it is. It opens the first unsolved case, and doesn't name it.
+2. The number of rounds is public.
+3. Undo doesn't outlast a reload.
+4. No two-player dealt puzzle becomes a case, since that would rename it and orphan its stars.
 
 ## How to play
 
 - Each cell is a deal, with the number that each player would hear. If a deal wouldn't make the ears
   do what you see, click it or drag over it. Then press **Next round**, which checks your crosses.
 - Point at a deal to see the others that look like it.
-- **See as Hare** and **See as Fox** group the deals that look alike to that player, and say what a
-  twitch or a still ear reveals. **Explain a deal** reasons through one cell.
+- **See as Hare**, **See as Fox** and, if she's there, **See as Lynx** group the deals that look alike
+  to that player, and say what a twitch or a still ear reveals. **Explain a deal** reasons through
+  one cell.
 - There's a star for solving a puzzle, one for making no slips, and one for taking no hints.
-- Twelve **Cases** lead up to the classic riddle of the sum and the product. **New deal** finds more,
-  at random or from facts and a deck that you choose. The address of one is a link to it.
+- Twelve **Cases** lead up to the classic riddle of the sum and the product, and three more bring in
+  Lynx. **New deal** finds others, with or without her, at random or from facts and a deck that you
+  choose. The address of one is a link to it.
 
 ## The rules that it keeps
 
 1. An ear twitches exactly when one remaining deal fits that player's private fact.
-2. Both players update from the same public history.
+2. All the players update from the same public history.
 3. The true deal is the only cell left after the final round.
 4. The page doesn't show the answer before the end, or what the ears will do in a later round.
 5. A link that names a puzzle always leads to that one, and saved stars stay with theirs.
+6. In every puzzle with Lynx all three ears count, and a table lists every such puzzle. An ear counts
+   if, in some round, a deal in play disagrees with that ear and with neither of the others.
 
 The first three are the brief's. Where it was silent, these were also decided:
 
-- Neither player sees either card, not even their own. All they have is their fact and the history.
-- Both ears move at once. So a deal that you cross out still counts until the round is over.
+- No player sees either card, not even their own. All they have is their fact and the history.
+- The ears all move at once. So a deal that you cross out still counts until the round is over.
 - The final round is the one that leaves one deal, even if nobody has twitched by then. A deal that
   the ears would never single out isn't offered as a puzzle.
+- With Lynx, the three facts all differ and the highest card is at most 7. Switching her on in New
+  deal turns an 8 or a 9 into 7, and it stays 7 when she's switched off again.
+- A link has her fact after Fox's, as in `sum.product.gap.hare_no_higher.1.4.3`. Its last number
+  counts the table's puzzles by rounds, then Hare's card, then Fox's.
+- An explanation names the first of Hare, Fox and Lynx whose ear disagrees with a deal, and goes
+  through every player to bring one back.
 - Your place and your best stars in each puzzle are kept in the browser. Two tabs on one puzzle show
   the same game. If a tab has missed a save, its next move is dropped, and it catches up. A
   browser that's killed may lose the last minute of saves.
