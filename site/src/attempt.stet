@@ -62,11 +62,12 @@ pub fn Attempt.standing(self) -> [Deal] {
   if @is_solved() { @round().after } else { @round().before }
 }
 
-// What the ears are doing now. Once one deal is left, both players are certain of it.
+// What the ears are doing now. Once one deal is left, every player is certain of it.
 pub fn Attempt.ears(self) -> Ears {
   claim result == @puzzle.setup.briefing.ears(@puzzle.truth(), @standing())
 
-  if @is_solved() { Ears { hare: true, fox: true } } else { @round().ears }
+  if not @is_solved() { return @round().ears }
+  Ears { hare: true, fox: true, lynx: @puzzle.setup.briefing.lynx.map(_ => true) }
 }
 
 // The next three are how the views learn of the true deal and the rounds, when it's time.

@@ -10,7 +10,7 @@ pub view Coach(game: game, is_guided: Bool) {
   <section class="coach" aria-label="Hints">
     <div class="asks">
       <span class="label"><Icon name={icons.lightbulb}/>"Hints" <small>"cost a star"</small></span>
-      for player in Player.all {
+      for player in game.briefing.players() {
         <button
           class="small"
           aria-pressed={game.lens == player}
@@ -35,7 +35,7 @@ pub view Coach(game: game, is_guided: Bool) {
   // This is outside the hints, so that a phone can show it above the grid.
   if is_guided {
     <div class="coach">
-      for player in Player.all { <Reading game={game} player={player}/> }
+      for player in game.briefing.players() { <Reading game={game} player={player}/> }
       <p class="aside">"A deal that you cross out still counts until the round is over."</p>
     </div>
   }

@@ -2,7 +2,7 @@
 import random
 import ./deals { Card, Deal, Deck, Pairing }
 import ./facts { Fact }
-import ./knowledge { Briefing, Ears }
+import ./knowledge { Briefing }
 import ./puzzle { Puzzle, Setup, is_singled_out }
 
 pub table Length | title: Str | rounds: Str        | fewest: Int | most: Int {
@@ -38,11 +38,9 @@ fn singled_out(briefing: Briefing, remaining: [Deal]) -> List<Deal> {
   if remaining.size <= 1 { return remaining }
 
   var found = List<Deal>()
-  for hare in [false, true] {
-    for fox in [false, true] {
-      after = briefing.survivors(remaining, Ears { hare, fox })
-      if after.size < remaining.size { found += singled_out(briefing, after) }
-    }
+  for seen in Set.of(remaining.map(deal => briefing.ears(deal, remaining))) {
+    after = briefing.survivors(remaining, seen)
+    if after.size < remaining.size { found += singled_out(briefing, after) }
   }
 
   found

@@ -37,7 +37,7 @@ pub view Ending(game: game, case: Case, answer: Deal) {
       }
     </div>
     <div class="stories">
-      for player in Player.all {
+      for player in game.briefing.players() {
         <Story puzzle={case.puzzle} answer={answer} player={player}/>
       }
     </div>

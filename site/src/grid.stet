@@ -88,7 +88,8 @@ view Cell(game: game, hand: pencil, deal: Deal) {
   live fell_in = game.attempt.fell_in(deal)
   live description = match @fell_in {
     some(round) => "ruled out in round {round}"
-    none => Player.all.map(player => game.briefing.fact(player).phrase(deal)).join(", ")
+    none =>
+      game.briefing.players().map(player => game.briefing.fact(player).phrase(deal)).join(", ")
   }
 
   <button
@@ -130,7 +131,7 @@ view Numbers(game: game, deal: Deal) {
     is_lone = hints.rivals(game.attempt, player, deal).is_empty()
     <span class="bead seen" class.lone={is_lone} style.--hue={hue_of(number)}>"{number}"</span>
   } else {
-    for player in Player.all {
+    for player in game.briefing.players() {
       fact = game.briefing.fact(player)
       is_alike = game.supposed is some(other) and fact.of(other) == fact.of(deal)
       <span class="bead {player.name}" class.alike={is_alike}>"{fact.of(deal)}"</span>

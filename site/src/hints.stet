@@ -44,6 +44,7 @@ pub fn piles(fact: Fact, remaining: [Deal]) -> List<Pile> {
 
 // The piles are shelved as "would twitch" or "would be still" by whether they're lone.
 pub proof fn a_lone_pile_means_a_twitch(briefing: Briefing, player: Player, remaining: [Deal]) {
+  require briefing.seats(player)
   claim every pile in piles(briefing.fact(player), remaining) {
     every deal in pile.deals {
       pile.is_lone() == briefing.ears(deal, remaining).twitches(player)
@@ -59,6 +60,7 @@ pub proof fn a_lone_pile_means_a_twitch(briefing: Briefing, player: Player, rema
 
 // The other deals in play that a player can't tell from this one.
 pub fn rivals(attempt: Attempt, player: Player, deal: Deal) -> List<Deal> {
+  require attempt.puzzle.setup.briefing.seats(player)
   spec briefing = attempt.puzzle.setup.briefing
   spec left = attempt.left_so_far()
   claim every other: Deal {

@@ -5,25 +5,44 @@ import ./facts { Fact }
 pub table Player | title: Str | pronoun: Str | possessive: Str {
   hare           | "Hare"     | "She"        | "her"
   fox            | "Fox"      | "He"         | "his"
+  lynx           | "Lynx"     | "She"        | "her"
 }
 
 // Which fact each player is told. Everyone knows this much, but only that player hears the number.
-pub data Briefing { hare: Fact, fox: Fact } where hare != fox
+// Lynx has a fact only if she's at the table.
+pub data Briefing { hare: Fact, fox: Fact, lynx: Fact? = none } where are_different(hare, fox, lynx)
+
+pub fn are_different(hare: Fact, fox: Fact, lynx: Fact?) -> Bool {
+  hare != fox and lynx != hare and lynx != fox
+}
+
+pub fn Briefing.seats(self, player: Player) -> Bool { player != :lynx or @lynx is not none }
+
+// Those who are at the table.
+pub fn Briefing.players(self) -> List<Player> {
+  claim every player: Player { result.has(player) == @seats(player) }
+
+  if @lynx is none { [:hare, :fox] } else { [:hare, :fox, :lynx] }
+}
 
 pub fn Briefing.fact(self, player: Player) -> Fact {
+  require @seats(player)
+
   match player {
     :hare => @hare
     :fox => @fox
+    :lynx => @lynx else panic("Lynx isn't at this table")
   }
 }
 
-// Whose ear twitches in one round.
-pub data Ears { hare: Bool, fox: Bool }
+// Whose ear twitches in one round. Lynx's is none if she isn't at the table.
+pub data Ears { hare: Bool, fox: Bool, lynx: Bool? = none }
 
 pub fn Ears.twitches(self, player: Player) -> Bool {
   match player {
     :hare => @hare
     :fox => @fox
+    :lynx => @lynx == true
   }
 }
 
@@ -40,22 +59,26 @@ pub fn lookalikes(fact: Fact, deal: Deal, remaining: [Deal]) -> List<Deal> {
   remaining.filter(other => fact.of(other) == fact.of(deal))
 }
 
-// What the ears would do if `deal` were the true one. Both players reason from the same deals, so
-// neither gains from what the other's ear does in this round.
+// What the ears would do if `deal` were the true one. The players all reason from the same deals,
+// so none gains from what another's ear does in this round.
 pub fn Briefing.ears(self, deal: Deal, remaining: [Deal]) -> Ears {
   claim every player: Player {
     result.twitches(player)
-      == (remaining.count(other => @fact(player).of(other) == @fact(player).of(deal)) == 1)
+      == (@seats(player)
+        and remaining.count(other => @fact(player).of(other) == @fact(player).of(deal)) == 1)
   }
+
+  claim (result.lynx is not none) == @seats(:lynx)
 
   Ears {
     hare: lookalikes(@hare, deal, remaining).size == 1,
     fox: lookalikes(@fox, deal, remaining).size == 1,
+    lynx: @lynx.map(fact => lookalikes(fact, deal, remaining).size == 1),
   }
 }
 
 // The deals that are still possible once the ears have been `seen`. This isn't given the true deal,
-// so it's what both players and the solver can work out alike.
+// so it's what the players and the solver can work out alike.
 pub fn Briefing.survivors(self, remaining: [Deal], seen: Ears) -> List<Deal> {
   claim every deal: Deal {
     result.has(deal) == (remaining.has(deal) and @ears(deal, remaining) == seen)
@@ -75,7 +98,7 @@ pub proof fn a_twitch_never_lies(
   guess: Deal,
   remaining: [Deal],
 ) {
-  require remaining.has(truth) and remaining.has(guess)
+  require briefing.seats(player) and remaining.has(truth) and remaining.has(guess)
   require briefing.ears(truth, remaining).twitches(player)
   require briefing.fact(player).of(guess) == briefing.fact(player).of(truth)
   claim guess == truth
@@ -88,7 +111,7 @@ pub proof fn stillness_means_doubt(
   truth: Deal,
   remaining: [Deal],
 ) {
-  require remaining.has(truth) and are_distinct(remaining)
+  require briefing.seats(player) and remaining.has(truth) and are_distinct(remaining)
   require not briefing.ears(truth, remaining).twitches(player)
   claim any other in remaining {
     other != truth and briefing.fact(player).of(other) == briefing.fact(player).of(truth)

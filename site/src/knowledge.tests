@@ -21,3 +21,11 @@ test "a deal that has gone no longer keeps a player in doubt" {
   expect not briefing.ears(deal, six_deals).hare
   expect briefing.ears(deal, six_deals.filter(other => other != Deal { hare: 2, fox: 2 })).hare
 }
+
+// The gaps are 0, 1, 2, 0, 1 and 0, so only 1 & 3 makes Lynx certain.
+test "with Lynx, a deal survives only if it fits all three ears" {
+  trio = Briefing { hare: :sum, fox: :higher, lynx: :gap }
+  for (lynx, left) in [(true, Deal { hare: 1, fox: 3 }), (false, Deal { hare: 2, fox: 2 })] {
+    expect trio.survivors(six_deals, Ears { hare: false, fox: false, lynx }) == [left]
+  }
+}

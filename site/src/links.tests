@@ -25,6 +25,14 @@ test "a name that's been damaged leads nowhere" {
     "sum.product.hare_no_higher.4.4.1",
     "sum.sum.hare_no_higher.1.9.1",
     "sum.color.anything.1.9.1",
+    "sum.hare_no_higher.1.4.1",
+    "sum.product..hare_no_higher.1.4.1",
+    "sum.product.color.hare_no_higher.1.4.1",
+    "sum.product.gap.lower.hare_no_higher.1.4.1",
+    "sum.product.sum.hare_no_higher.1.4.1",
+    "sum.product.product.hare_no_higher.1.4.1",
+    "sum.sum.gap.hare_no_higher.1.4.1",
+    "sum.product.gap.hare_no_higher.1.8.1",
   ] {
     expect case_named(name) is none
   }

@@ -1,6 +1,7 @@
 // A slow model of the game, for tests to compare with. It mustn't call the code that it checks, in
 // knowledge, puzzle, attempt or hints.
 import ./deals { Deal }
+import ./facts { Fact }
 import ./knowledge { Ears }
 import ./puzzle { Setup }
 
@@ -9,11 +10,13 @@ import ./puzzle { Setup }
 // each deal would show, round after round.
 pub fn histories(setup: Setup, round_count: Int) -> Map<Deal, List<Ears>> {
   var shown = Map.of(setup.deck.deals(), deal => (deal, List<Ears>()))
+  var facts: List<Fact> = [setup.briefing.hare, setup.briefing.fox]
+  if setup.briefing.lynx is some(third) { facts.push(third) }
   for _ in 0..round_count {
     earlier = copy shown
     for deal, history in earlier {
       var certain = List<Bool>()
-      for fact in [setup.briefing.hare, setup.briefing.fox] {
+      for fact in facts {
         certain.push(
           earlier.all(
             (other, its_history) => other == deal
@@ -23,7 +26,7 @@ pub fn histories(setup: Setup, round_count: Int) -> Map<Deal, List<Ears>> {
         )
       }
 
-      shown[deal] = history + [Ears { hare: certain[0], fox: certain[1] }]
+      shown[deal] = history + [Ears { hare: certain[0], fox: certain[1], lynx: certain.get(2) }]
     }
   }
 

@@ -1,9 +1,15 @@
 // A puzzle is a deal, played out round by round until no other is possible.
-import ./deals { Deal, Deck, are_distinct }
+import ./deals { Card, Deal, Deck, are_distinct }
 import ./knowledge { Briefing, Ears }
 
+pub const highest_with_lynx: Card = 7
+
 // All that's public before the cards are dealt.
-pub data Setup { deck: Deck, briefing: Briefing }
+pub data Setup { deck: Deck, briefing: Briefing } where can_be_played(deck, briefing)
+
+pub fn can_be_played(deck: Deck, briefing: Briefing) -> Bool {
+  briefing.lynx is none or deck.highest <= highest_with_lynx
+}
 
 // The deals that were possible when a round began, what the ears did, and the deals that this left.
 pub data Round { before: List<Deal>, ears: Ears, after: List<Deal> }

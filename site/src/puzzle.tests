@@ -30,7 +30,8 @@ test "the puzzles are just the deals whose history no other deal shares" (
   highest: Card,
 ) {
   set_time_limit(120s)
-  setup = Setup { deck: Deck { lowest: 1, highest: max(highest, 3), pairing }, briefing }
+  most: Card = if briefing.lynx is none { 9 } else { 7 }
+  setup = Setup { deck: Deck { lowest: 1, highest: highest.clamp(3, most), pairing }, briefing }
   shown = histories(setup, 12)
   for deal, history in shown {
     found = Puzzle.play_out(setup, deal)

@@ -8,6 +8,7 @@ pub data Doubt { deal: Deal, round: Int }
 
 // The doubts are in the order that they went.
 pub fn doubts(puzzle: Puzzle, player: Player) -> List<Doubt> {
+  require puzzle.setup.briefing.seats(player)
   spec fact = puzzle.setup.briefing.fact(player)
   claim every deal: Deal {
     (any doubt in result { doubt.deal == deal })

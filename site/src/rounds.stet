@@ -17,7 +17,7 @@ pub view Rounds(attempt: Attempt) {
           if @history.get(at) is some(ears) {
             label = "Round {at + 1}: {wording.tells(ears)}"
             <svg viewBox="0 0 36 30" role="img" aria-label={label} data-tip={label} tabindex="0">
-              for player in Player.all {
+              for player in attempt.puzzle.setup.briefing.players() {
                 <Ear player={player} is_twitching={ears.twitches(player)}/>
               }
             </svg>
@@ -35,6 +35,7 @@ view Ear(player: Player, is_twitching: Bool) {
     match player {
       :hare => <path d="M 10 25 C 6 18 7 10 11.5 5 C 16 10 17 18 13 25 Z"/>
       :fox => <path d="M 19 25 C 19 18 21 13 24.5 9 C 28 13 30 18 30 25 Z"/>
+      :lynx => {}
     }
   </g>
 }

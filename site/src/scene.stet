@@ -36,7 +36,7 @@ pub view Scene(game: game) {
       </g>
     </svg>
     <figcaption>
-      for player in Player.all {
+      for player in game.briefing.players() {
         fact = game.briefing.fact(player)
         <div class="seat {player.name}">
           <p class="told">

@@ -57,8 +57,8 @@ fn expect_gone(tab: BrowserTab, model: Model, rounds_done: Int) {
   }
 }
 
-fn expect_views(tab: BrowserTab, model: Model, rounds_done: Int) {
-  for player in Player.all {
+fn expect_views(tab: BrowserTab, model: Model, players: [Player], rounds_done: Int) {
+  for player in players {
     tab.click("See as {player.title}")
     is_certain = model.ears(rounds_done).twitches(player)
     expect tab.has_text(css(".reading.{player.name}"), "is certain") == is_certain
@@ -91,12 +91,12 @@ fn play_beside_the_model(name: Str, setup: Setup, truth: Deal) {
         == ["Right! {left.size} deals are left, and now {in_words(ears.hare, ears.fox)}."]
     }
 
-    expect_views(tab, model, done)
+    expect_views(tab, model, setup.briefing.players(), done)
 
     // A cross doesn't count until the round is over.
     click_cells(tab, labels(model.going(done)))
     expect_scene(tab, ears)
-    expect_views(tab, model, done)
+    expect_views(tab, model, setup.briefing.players(), done)
     tab.click(if done + 1 < count { "Next round" } else { "Turn the cards over" })
   }
 

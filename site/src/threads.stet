@@ -18,7 +18,7 @@ pub view Threads(game: game, corner: Deal, rows: Int, columns: Int) {
         <path class="pile" style.--hue={hue_of(pile.number)} d={thread(pile.deals, corner, 0.5)}/>
       }
     } else if game.supposed is some(deal) {
-      for player in Player.all {
+      for player in game.briefing.players() {
         alike = lookalikes(game.briefing.fact(player), deal, game.attempt.standing())
 
         // These are the places of the two numbers in a cell, which grid.css sets.

@@ -3,10 +3,14 @@ import ./attempt { Attempt, Verdict }
 import ./deals { Deal, Deck }
 import ./facts { Fact }
 import ./hints { Nudge }
-import ./knowledge { Ears, Player }
+import ./knowledge { Briefing, Ears, Player }
 
 pub fn deck(deck: Deck) -> Text {
   "Cards run from {deck.lowest} to {deck.highest}. {deck.pairing.description}."
+}
+
+pub fn contest(briefing: Briefing) -> Text {
+  briefing.players().map(player => "the {briefing.fact(player).noun}").join(" against ")
 }
 
 pub fn tally(attempt: Attempt) -> Text {
@@ -71,7 +75,7 @@ pub fn nudge(nudge: Nudge, attempt: Attempt) -> Text {
     }
     :bring_back(deal) => "Suppose it’s {deal.label()}. {supposing(deal, :hare, attempt)} {supposing(deal, :fox, attempt)}"
       + " That’s just what you see, so bring it back."
-      + pencil_note(deal, Player.all, attempt)
+      + pencil_note(deal, attempt.puzzle.setup.briefing.players(), attempt)
     :go_on => "Your crosses are all in the right places. Finish the round."
   }
 }
