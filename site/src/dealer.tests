@@ -15,6 +15,25 @@ test "the sum and the product hide eight puzzles, in an order that links rely on
   ]
 }
 
+test "a table with Lynx lists only the deals in which all three ears count" {
+  setup = Setup {
+    deck: Deck { lowest: 1, highest: 7, pairing: :hare_lower },
+    briefing: Briefing { hare: :gap, fox: :product, lynx: :sum },
+  }
+
+  expect puzzles(setup).map(puzzle => "{puzzle.truth.label()} in {puzzle.rounds.size}")
+    == ["1 & 6 in 2", "2 & 3 in 2", "2 & 6 in 2", "2 & 7 in 2", "3 & 4 in 2", "3 & 5 in 3"]
+
+  idle = Setup {
+    deck: Deck { lowest: 1, highest: 4, pairing: :anything },
+    briefing: Briefing { hare: :sum, fox: :product, lynx: :gap },
+  }
+
+  expect singled_out(idle.briefing, idle.deck.deals()).map(deal => deal.label()).sorted()
+    == ["2 & 2", "3 & 3"]
+  expect puzzles(idle).is_empty()
+}
+
 test "a surprise has the length that was asked for, and isn't one that's unwanted" {
   for seed in 0..5 {
     for (length, fewest, most) in [

@@ -46,6 +46,11 @@ pub fn Ears.twitches(self, player: Player) -> Bool {
   }
 }
 
+// The players whose ears differ between these two, in the order Hare, Fox, Lynx.
+pub fn Ears.disagreeing(self, other: Ears) -> List<Player> {
+  Player.all.filter(player => @twitches(player) != other.twitches(player))
+}
+
 // The remaining deals that someone who's told `fact` can't tell from `deal`. If that one remains,
 // it's among them.
 pub fn lookalikes(fact: Fact, deal: Deal, remaining: [Deal]) -> List<Deal> {
@@ -88,6 +93,23 @@ pub fn Briefing.survivors(self, remaining: [Deal], seen: Ears) -> List<Deal> {
   claim if are_distinct(remaining) { are_distinct(result) }
 
   remaining.filter(deal => @ears(deal, remaining) == seen)
+}
+
+// Whether some deal in play disagrees with this player's ear, and with no other.
+pub spec fn Briefing.ear_counts(self, player: Player, remaining: [Deal], seen: Ears) -> Bool {
+  any deal in remaining {
+    every other: Player {
+      (@ears(deal, remaining).twitches(other) != seen.twitches(other)) == (other == player)
+    }
+  }
+}
+
+// The players whose ears count in one round.
+pub fn Briefing.counting(self, remaining: [Deal], seen: Ears) -> List<Player> {
+  claim every player: Player { result.has(player) == @ear_counts(player, remaining, seen) }
+
+  disagreements = remaining.map(deal => @ears(deal, remaining).disagreeing(seen))
+  Player.all.filter(player => disagreements.any(players => players == [player]))
 }
 
 // A player whose ear twitches can't be wrong: any deal that fits what they heard is the true one.

@@ -33,6 +33,7 @@ test "a name that's been damaged leads nowhere" {
     "sum.product.product.hare_no_higher.1.4.1",
     "sum.sum.gap.hare_no_higher.1.4.1",
     "sum.product.gap.hare_no_higher.1.8.1",
+    "sum.product.gap.hare_no_higher.1.4.5",
   ] {
     expect case_named(name) is none
   }

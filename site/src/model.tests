@@ -33,6 +33,22 @@ pub fn histories(setup: Setup, round_count: Int) -> Map<Deal, List<Ears>> {
   shown
 }
 
+// Whether each of the three ears is at some time the only one that tells `truth` from another deal
+// that had kept pace with it until then.
+pub fn are_all_three_needed(shown: Map<Deal, List<Ears>>, truth: Deal) -> Bool {
+  seen = shown.get(truth) else panic("the deck has no such deal")
+  var needed = Set<(Bool, Bool, Bool)>()
+  for _, history in shown {
+    for at, ears in history {
+      if ears == seen[at] { continue }
+      needed.add((ears.hare != seen[at].hare, ears.fox != seen[at].fox, ears.lynx != seen[at].lynx))
+      break
+    }
+  }
+
+  [(true, false, false), (false, true, false), (false, false, true)].all(alone => needed.has(alone))
+}
+
 // No puzzle has this many rounds.
 const enough_rounds = 12
 

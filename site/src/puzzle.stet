@@ -1,6 +1,6 @@
 // A puzzle is a deal, played out round by round until no other is possible.
 import ./deals { Card, Deal, Deck, are_distinct }
-import ./knowledge { Briefing, Ears }
+import ./knowledge { Briefing, Ears, Player }
 
 pub const highest_with_lynx: Card = 7
 
@@ -36,6 +36,12 @@ pub type Puzzle { pub readonly setup: Setup, truth: Deal, rounds: List<Round> }
   claim @rounds[@rounds.size - 1].after == [@truth]
   // No round leaves the solver with nothing to cross out.
   claim every round in @rounds { round.after.size < round.before.size }
+  // With Lynx at the table, every ear counts in some round.
+  claim if @setup.briefing.seats(:lynx) {
+    every player: Player {
+      any round in @rounds { @setup.briefing.ear_counts(player, round.before, round.ears) }
+    }
+  }
 
 pub fn Puzzle.truth(self) -> Deal { @truth }
 
@@ -52,11 +58,25 @@ pub spec fn is_singled_out(briefing: Briefing, truth: Deal, remaining: [Deal]) -
   after.size < remaining.size and (after.size == 1 or is_singled_out(briefing, truth, after))
 }
 
-pub spec fn Setup.hides(self, truth: Deal) -> Bool {
-  @deck.allows(truth) and is_singled_out(@briefing, truth, @deck.deals())
+// Whether a player's ear would count in this round or a later one.
+pub spec fn will_count(briefing: Briefing, player: Player, truth: Deal, remaining: [Deal]) -> Bool {
+  decreases remaining.size
+
+  seen = briefing.ears(truth, remaining)
+  after = briefing.survivors(remaining, seen)
+  briefing.ear_counts(player, remaining, seen)
+    or (1 < after.size < remaining.size and will_count(briefing, player, truth, after))
 }
 
-// Returns none if the deck doesn't allow this deal, or if the ears would never single it out.
+pub spec fn Setup.hides(self, truth: Deal) -> Bool {
+  @deck.allows(truth)
+    and is_singled_out(@briefing, truth, @deck.deals())
+    and (not @briefing.seats(:lynx)
+      or every player: Player { will_count(@briefing, player, truth, @deck.deals()) })
+}
+
+// Returns none if the deck doesn't allow this deal, if the ears would never single it out, or if
+// Lynx is at the table and some ear would be idle.
 pub fn Puzzle.play_out(setup: Setup, truth: Deal) -> Puzzle? {
   claim if result is some(puzzle) { puzzle.setup == setup and puzzle.truth == truth }
   claim (result is not none) == setup.hides(truth)
@@ -65,7 +85,8 @@ pub fn Puzzle.play_out(setup: Setup, truth: Deal) -> Puzzle? {
   if not remaining.has(truth) { return none }
   loop {
     invariant remaining.has(truth) and are_distinct(remaining)
-    invariant setup.hides(truth) == is_singled_out(setup.briefing, truth, remaining)
+    invariant is_singled_out(setup.briefing, truth, setup.deck.deals())
+      == is_singled_out(setup.briefing, truth, remaining)
     invariant remaining
       == (if rounds.is_empty() { setup.deck.deals() } else { rounds[rounds.size - 1].after })
     invariant rounds.is_empty() or rounds[0].before == setup.deck.deals()
@@ -83,9 +104,17 @@ pub fn Puzzle.play_out(setup: Setup, truth: Deal) -> Puzzle? {
     // A round that rules nothing out would be repeated for ever.
     if after.size == remaining.size { return none }
     rounds.push(Round { before: remaining, ears, after })
-    if after.size == 1 { return Puzzle { setup, truth, rounds } }
+    if after.size == 1 { break }
     remaining = after
   }
+
+  if setup.briefing.seats(:lynx) and not do_all_count(setup.briefing, rounds) { return none }
+  Puzzle { setup, truth, rounds }
+}
+
+fn do_all_count(briefing: Briefing, rounds: [Round]) -> Bool {
+  counted = rounds.flat_map(round => briefing.counting(round.before, round.ears))
+  Player.all.all(player => counted.has(player))
 }
 
 // The position of the round that rules a deal out. It's none for the true deal.

@@ -1,5 +1,5 @@
 import ./deals { Card, Pairing }
-import ./model { histories }
+import ./model { are_all_three_needed, histories }
 
 const sum_and_product = Setup {
   deck: Deck { lowest: 1, highest: 9, pairing: :hare_no_higher },
@@ -24,6 +24,21 @@ test "a deal that the deck doesn't allow isn't a puzzle" {
   expect Puzzle.play_out(sum_and_product, Deal { hare: 8, fox: 2 }) is none
 }
 
+test "with Lynx, a deal that's singled out isn't a puzzle if an ear is idle" {
+  setup = Setup {
+    deck: Deck { lowest: 1, highest: 7, pairing: :hare_lower },
+    briefing: Briefing { hare: :gap, fox: :product, lynx: :sum },
+  }
+
+  // Only Hare's ear counts here.
+  (idle, deals) = (Deal { hare: 1, fox: 7 }, setup.deck.deals())
+  seen = setup.briefing.ears(idle, deals)
+  expect setup.briefing.survivors(deals, seen) == [idle]
+  expect setup.briefing.counting(deals, seen) == [:hare]
+  expect Puzzle.play_out(setup, idle) is none
+  expect Puzzle.play_out(setup, Deal { hare: 1, fox: 6 }) is not none
+}
+
 test "the puzzles are just the deals whose history no other deal shares" (
   briefing: Briefing,
   pairing: Pairing,
@@ -35,7 +50,9 @@ test "the puzzles are just the deals whose history no other deal shares" (
   shown = histories(setup, 12)
   for deal, history in shown {
     found = Puzzle.play_out(setup, deal)
-    expect (found is not none) == (shown.count((_, other) => other == history) == 1)
+    has_idle_ear = briefing.lynx is not none and not are_all_three_needed(shown, deal)
+    expect (found is not none)
+      == (shown.count((_, other) => other == history) == 1 and not has_idle_ear)
     if found is some(puzzle) {
       expect puzzle.rounds.map(round => round.ears) == history[..puzzle.rounds.size]
     }
