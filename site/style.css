@@ -15,6 +15,7 @@
   --gold: #f3c55b;
   --hare-glow: #a5c8f5;
   --fox-glow: #f8ae78;
+  --lynx-glow: #e3b0f0;
 
   --paper: #faf4e4;
   --ink: #2b2920;
@@ -25,6 +26,8 @@
   --hare-wash: #e0eaf6;
   --fox-ink: #a8440c;
   --fox-wash: #fce6cf;
+  --lynx-ink: #84217f;
+  --lynx-wash: #f3dff2;
 }
 
 body { background: var(--night); }

@@ -1,4 +1,4 @@
-// The two players. Each is drawn round the middle of its head, and its colors are in animals.css.
+// The players. Each is drawn round the middle of its head, and its colors are in animals.css.
 // They keep straight faces until the cards are turned over, so that only the ear tells.
 
 pub view Hare(is_twitching: Bool, is_pleased: Bool) {
@@ -86,6 +86,60 @@ view FoxEar(is_twitching: Bool) {
   </g>
   if is_twitching {
     <path class="flutter" d="M 29 -62 Q 38 -49 39 -34 M 41 -67 Q 49 -55 51 -42 M 14 -78 L 19 -87"/>
+  }
+}
+
+pub view Lynx(is_twitching: Bool, is_pleased: Bool) {
+  <g class="lynx">
+    <path class="coat" d="M -72 150 C -74 82 -46 44 0 44 C 46 44 74 82 72 150 Z"/>
+    <path class="pale" d="M -25 46 L 0 118 L 25 46 Z"/>
+    <path
+      class="lapel"
+      d="M -25 48 L 0 118 L -31 86 L -25 77 L -39 69 Z M 25 48 L 0 118 L 31 86 L 25 77 L 39 69 Z"
+    />
+    <path class="brooch" d="M 0 57 L 7 66 L 0 75 L -7 66 Z"/>
+    <g transform="translate(-29 -30) rotate(-13)"><LynxEar is_twitching={false}/></g>
+    <g transform="translate(29 -30) rotate(13)"><LynxEar is_twitching={is_twitching}/></g>
+    <path
+      class="pale"
+      d="M -48 -8 L -68 18 L -59 20 L -66 39 L -55 37 L -50 62 L -26 45 Q 0 56 26 45 L 50 62 L 55 37 L 66 39 L 59 20 L 68 18 L 48 -8 Z"
+    />
+    <path class="marks" d="M -49 18 Q -50 34 -46 47 L -37 36 Z M 49 18 Q 50 34 46 47 L 37 36 Z"/>
+    <path
+      class="fur"
+      d="M 0 -46 C 30 -46 47 -32 51 -8 L 58 10 C 48 30 28 44 0 46 C -28 44 -48 30 -58 10 L -51 -8 C -47 -32 -30 -46 0 -46 Z"
+    />
+    <path
+      class="stripes"
+      d="M 0 -41 V -26 M -10 -39 L -8 -27 M 10 -39 L 8 -27 M -36 -3 Q -44 1 -48 10 M 36 -3 Q 44 1 48 10"
+    />
+    <g class="marks">
+      for side in [-1, 1] {
+        <circle cx={side * 23} cy="-29" r="2"/>
+        <circle cx={side * 33} cy="-22" r="2"/>
+        <circle cx={side * 35} cy="14" r="2"/>
+      }
+    </g>
+    <path class="pale" d="M 0 14 C 18 9 29 22 25 34 C 20 52 -20 52 -25 34 C -29 22 -18 9 0 14 Z"/>
+    <g transform="translate(-21 -7) rotate(9)"><Eye glance={0} is_pleased={is_pleased}/></g>
+    <g transform="translate(21 -7) rotate(-9)"><Eye glance={0} is_pleased={is_pleased}/></g>
+    <path class="line" d="M 0 23 V 29 M 0 29 Q -6 37 -14 31 M 0 29 Q 6 37 14 31"/>
+    <path class="nose" d="M -8 15 Q 0 12 8 15 Q 5 22 0 24 Q -5 22 -8 15 Z"/>
+    <path class="whiskers" d="M -22 25 L -80 24 M -22 30 L -78 35 M 22 25 L 80 24 M 22 30 L 78 35"/>
+  </g>
+}
+
+view LynxEar(is_twitching: Bool) {
+  <g class="ear" class.twitching={is_twitching}>
+    <path class="fur" d="M -21 10 C -22 -16 -13 -38 0 -52 C 13 -38 22 -16 21 10 Z"/>
+    <path class="inner" d="M -11 -6 C -11 -16 -6 -27 0 -34 C 6 -27 11 -16 11 -6 Z"/>
+    <path
+      class="tuft"
+      d="M -10.5 -37 Q -6 -46 -2.5 -50 Q -6 -60 -5 -72 L -1.5 -65 Q -1 -73 1 -80 Q 3 -73 2.5 -65 L 6 -71 Q 6 -60 2.5 -50 Q 6 -46 10.5 -37 Q 0 -43 -10.5 -37 Z"
+    />
+  </g>
+  if is_twitching {
+    <path class="flutter" d="M 27 -50 Q 35 -39 36 -25 M 39 -55 Q 46 -44 48 -32 M 20 -63 L 26 -71"/>
   }
 }
 

@@ -20,10 +20,17 @@ svg { width: 100%; height: 100%; }
 .ear { fill: none; stroke-width: 1.4; stroke-linejoin: round; transform-box: fill-box; transform-origin: bottom; }
 .hare { stroke: var(--hare-glow); }
 .fox { stroke: var(--fox-glow); }
+.lynx { stroke: var(--lynx-glow); }
 .twitching { fill: var(--gold); stroke: var(--gold); }
 .hare.twitching { rotate: -18deg; }
 .fox.twitching { rotate: 18deg; }
+.lynx.twitching { rotate: 12deg; }
+
+/* Lynx's ear is between the others, as she is at the table. */
+.three li { width: 2.9rem; }
+.three .fox { translate: 16px; }
 
 @media (max-width: 30rem) {
   li { width: 1.85rem; height: 1.65rem; }
+  .three li { width: 2.6rem; }
 }

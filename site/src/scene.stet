@@ -1,37 +1,52 @@
 // The card table, where the solver watches the ears.
-import ./animals { Fox, Hare }
+import ./animals { Fox, Hare, Lynx }
 import ./deals { Card, Deal }
-import ./facts { Fact }
 import ./game { game }
-import ./knowledge { Player }
+import ./knowledge { Briefing, Player }
 import ./wording
 
 pub view Scene(game: game) {
   live is_solved = game.attempt.is_solved()
   live ears = game.attempt.ears()
+  live has_lynx = game.briefing.seats(:lynx)
 
   // The table tries on the deal that's pointed at. It shows the true one only at the end.
   live shown: Deal? = game.attempt.answer() else game.supposed
 
-  <figure class="scene" class.solved={@is_solved}>
-    <svg viewBox="0 0 560 300" role="img" aria-label="Hare and Fox at a card table">
+  // Lynx sits in the middle. The picture grows on each side, where Hare and Fox move over, and at
+  // the top, for the thoughts.
+  live room = if @has_lynx { 48 } else { 0 }
+  live headroom = if @has_lynx { 54 } else { 0 }
+
+  <figure class="scene" class.solved={@is_solved} class.three={@has_lynx}>
+    <svg
+      viewBox="{-@room} {-@headroom} {560 + 2 * @room} {300 + @headroom}"
+      role="img"
+      aria-label="{if @has_lynx { "Hare, Fox and Lynx" } else { "Hare and Fox" }} at a card table"
+    >
       <Room/>
       // The key makes each round's twitch begin afresh.
       <g key={game.attempt.rounds_done}>
-        <g transform="translate(104 152)">
+        <g transform="translate({104 - @room} 152)">
           <Hare is_twitching={@ears.hare} is_pleased={@is_solved}/>
         </g>
-        <g transform="translate(455 156)">
+        <g transform="translate({455 + @room} 156)">
           <Fox is_twitching={@ears.fox} is_pleased={@is_solved}/>
         </g>
+        if @ears.lynx is some(is_twitching) {
+          <g transform="translate(280 154)">
+            <Lynx is_twitching={is_twitching} is_pleased={@is_solved}/>
+          </g>
+        }
       </g>
-      <Tabletop/>
-      <Thought player={:hare} fact={game.briefing.hare} deal={@shown} is_known={@is_solved}/>
-      <Thought player={:fox} fact={game.briefing.fox} deal={@shown} is_known={@is_solved}/>
-      <g transform="translate(212 247) rotate(-7)">
+      <Tabletop room={@room} has_lynx={@has_lynx}/>
+      for player in game.briefing.players() {
+        <Thought player={player} briefing={game.briefing} deal={@shown} is_known={@is_solved}/>
+      }
+      <g transform="translate({212 - @room} 247) rotate(-7)">
         <PlayingCard player={:hare} card={@shown?.hare} is_face_up={@is_solved}/>
       </g>
-      <g transform="translate(348 247) rotate(6)">
+      <g transform="translate({348 + @room} 247) rotate(6)">
         <PlayingCard player={:fox} card={@shown?.fox} is_face_up={@is_solved}/>
       </g>
     </svg>
@@ -62,27 +77,47 @@ view Room() {
   <circle class="glow" cx="280" cy="190" r="290" fill="url(#candlelight)"/>
 }
 
-view Tabletop() {
-  <ellipse class="rim" cx="280" cy="330" rx="480" ry="92"/>
-  <ellipse class="baize" cx="280" cy="338" rx="480" ry="92"/>
+// `room` is how far Hare and Fox have each moved over.
+view Tabletop(room: Int, has_lynx: Bool) {
+  <ellipse class="rim" cx="280" cy="330" rx={480 + 2 * room} ry="92"/>
+  <ellipse class="baize" cx="280" cy="338" rx={480 + 2 * room} ry="92"/>
   <g class="paws hare">
-    <ellipse cx="84" cy="262" rx="19" ry="12"/><ellipse cx="134" cy="256" rx="19" ry="12"/>
+    <ellipse cx={84 - room} cy="262" rx="19" ry="12"/>
+    <ellipse cx={134 - room} cy="256" rx="19" ry="12"/>
   </g>
   <g class="paws fox">
-    <ellipse cx="429" cy="256" rx="19" ry="12"/><ellipse cx="479" cy="262" rx="19" ry="12"/>
+    <ellipse cx={429 + room} cy="256" rx="19" ry="12"/>
+    <ellipse cx={479 + room} cy="262" rx="19" ry="12"/>
   </g>
-  <ellipse class="brass" cx="280" cy="256" rx="20" ry="6"/>
-  <rect class="wax" x="272" y="206" width="16" height="50" rx="3"/>
-  <path class="flame" d="M 280 176 C 291 191 289 203 280 203 C 271 203 269 191 280 176 Z"/>
+  if has_lynx {
+    <g class="paws lynx">
+      <ellipse cx="240" cy="250" rx="21" ry="13"/><ellipse cx="320" cy="250" rx="21" ry="13"/>
+    </g>
+  }
+  <g class="candle">
+    <ellipse class="brass" cx="280" cy="256" rx="20" ry="6"/>
+    <rect class="wax" x="272" y="206" width="16" height="50" rx="3"/>
+    <path class="flame" d="M 280 176 C 291 191 289 203 280 203 C 271 203 269 191 280 176 Z"/>
+  </g>
+}
+
+// The middle of a thought, and how far to the right of that its trail begins.
+table bubble(player: Player, has_lynx: Bool) -> (Int, Int, Int) {
+  :hare | false => (222, 72, -46)
+  :fox  | false => (338, 72, 46)
+  :hare | true  => (164, 0, -35)
+  :fox  | true  => (396, 0, 35)
+  :lynx | _     => (280, -8, 0)
 }
 
 // The number that a player has heard is a secret, unless there's a deal to try on.
-view Thought(player: Player, fact: Fact, deal: Deal?, is_known: Bool) {
-  live side = if player == :hare { -1 } else { 1 }
+view Thought(player: Player, briefing: Briefing, deal: Deal?, is_known: Bool) {
+  fact = briefing.fact(player)
+  (x, y, lean) = bubble(player, briefing.seats(:lynx))
 
-  <g class="thought {player.name}" transform="translate({280 + @side * 58} 72)">
-    <circle cx={@side * 46} cy="50" r="6"/>
-    <circle cx={@side * 58} cy="63" r="3.5"/>
+  <g class="thought {player.name}" transform="translate({x} {y})">
+    <circle cx={lean} cy="50" r="6"/>
+    <circle cx={lean * 58 / 46} cy="63" r="3.5"/>
     <rect x="-52" y="-38" width="104" height="76" rx="26"/>
     <text class="noun" y="-14">{fact.noun}</text>
     <text class="number" y="24">

@@ -1,5 +1,5 @@
 import test_tabs { BrowserTab, css, open_tab, role }
-import ./playing { cell, finish_first_round, solve_first_case }
+import ./playing { cell, click_cells, finish_first_round, solve_first_case }
 
 with test_tabs
 
@@ -44,6 +44,27 @@ test "the table tries on the deal that's pointed at, unless it has gone" {
   finish_first_round(tab)
   tab.hover(cell("1 & 3"))
   expect tab.texts(css(".thought .number")) == ["?", "?"]
+}
+
+test "Lynx has a seat, a thought, a fact and an ear, but no card" {
+  tab = open_tab("/?case=sum.product.gap.hare_no_higher.1.4.2")
+  expect tab.is_visible(role(:img, "Hare, Fox and Lynx at a card table"))
+  expect tab.texts(css(".told b")) == ["sum", "product", "gap"]
+  expect tab.texts(css(".tell"))
+    == ["Hare’s ear is still", "Fox’s ear twitches", "Lynx’s ear is still"]
+  expect tab.is_visible(role(:img, "Round 1: only Fox’s ear twitches"))
+  expect tab.texts(css(".thought .number")) == ["?", "?", "?"]
+  expect tab.count(css(".lynx .tuft")) == 2 and tab.count(css(".lynx .ear.twitching")) == 0
+
+  tab.hover(cell("2 & 4"))
+  expect tab.texts(css(".thought .number")) == ["6?", "8?", "2?"]
+  expect tab.texts(css(".playing-card text")) == ["2?", "4?"]
+
+  click_cells(tab, ["1 & 1", "1 & 2", "1 & 4", "2 & 2", "3 & 4", "4 & 4"])
+  tab.click("Next round")
+  expect tab.is_visible("Right! 4 deals are left, and now all three ears twitch.")
+  expect tab.count(css(".scene .lynx .ear.twitching")) == 1
+  expect tab.count(css(".rounds .lynx")) == 2 and tab.count(css(".rounds .lynx.twitching")) == 1
 }
 
 test "the history tells stillness from a twitch by Fox alone" {

@@ -39,12 +39,14 @@ pub fn tell(player: Player, ears: Ears) -> Text {
   "{player.title}’s ear {if ears.twitches(player) { "twitches" } else { "is still" }}"
 }
 
-pub fn tells(ears: Ears) -> Str {
-  match (ears.hare, ears.fox) {
-    (true, true) => "both ears twitch"
-    (true, false) => "only Hare’s ear twitches"
-    (false, true) => "only Fox’s ear twitches"
-    (false, false) => "both ears are still"
+pub fn tells(ears: Ears) -> Text {
+  has_lynx = ears.lynx is not none
+  every_ear = if has_lynx { "all three ears" } else { "both ears" }
+  match Player.all.filter(player => ears.twitches(player)) {
+    [] => "{every_ear} are still"
+    [only] => "only {only.title}’s ear twitches"
+    [first, second] if has_lynx => "only {first.title}’s and {second.title}’s ears twitch"
+    else => "{every_ear} twitch"
   }
 }
 
