@@ -30,6 +30,15 @@ test "pointing at a deal strings a thread through its lookalikes for each player
   expect tab.count(css(".threads path")) == 0
 }
 
+test "with Lynx there's a third thread, and each runs through its own player's numbers" {
+  tab = open_tab("/?case=sum.product.gap.hare_no_higher.1.4.2")
+  tab.hover(cell("2 & 2"))
+  expect knots(tab, ".hare") == ["2.26,0.20", "1.26,1.20"]
+  expect knots(tab, ".fox") == ["3.74,0.80", "1.74,1.80"]
+  expect knots(tab, ".lynx") == ["0.50,0.50", "1.50,1.50", "2.50,2.50", "3.50,3.50"]
+  expect tab.texts(css(".alike.lynx")) == ["0", "0", "0", "0"]
+}
+
 test "seeing as a player groups the deals that look alike to them" {
   tab = open_tab("/")
   tab.click("See as Hare")

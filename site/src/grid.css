@@ -14,6 +14,7 @@
 
 .hare { --own: var(--hare-ink); }
 .fox { --own: var(--fox-ink); }
+.lynx { --own: var(--lynx-ink); }
 
 .axis { display: flex; align-items: center; justify-content: space-between; color: var(--own); }
 .axis.fox { grid-area: 1 / 2; flex-direction: column; padding-bottom: 0.3rem; }
@@ -61,9 +62,12 @@
   cursor: pointer;
   touch-action: manipulation;
 }
+/* The :where lets a cell that's crossed, gone or found override this. */
+:where(.three) .cell { background: linear-gradient(165deg, var(--hare-wash) 35%, var(--lynx-wash) 0 var(--lynx-end, 65%), var(--fox-wash) 0); }
 .cell:focus-visible { outline: 3px solid var(--ink); outline-offset: -3px; }
 [data-lens="hare"] .cell.open { background: var(--hare-wash); }
 [data-lens="fox"] .cell.open { background: var(--fox-wash); }
+[data-lens="lynx"] .cell.open { background: var(--lynx-wash); }
 .cell.nudged::after {
   content: "";
   position: absolute;
@@ -103,6 +107,24 @@
 .caption.fox { inset: auto 8% 6% auto; }
 .roomy .caption { display: block; }
 .roomy .bead { width: calc(var(--cell) * 0.3); height: calc(var(--cell) * 0.3); font-size: calc(var(--cell) * 0.22); }
+
+/* Three numbers go down in steps, in the order of the seats, so that each has a line to itself. */
+.three .bead:not(.seen) { width: 48%; height: 31%; place-content: center; border-radius: 1em; font-size: max(var(--cell) * 0.26, 0.8125rem); }
+.three .bead.hare { inset: 18.5% auto auto 25%; }
+.three .bead.lynx { inset: 50% auto auto 50%; }
+.three .bead.fox { inset: 81.5% auto auto 75%; }
+.three.roomy .bead:not(.seen) { width: 32%; height: 24%; font-size: calc(var(--cell) * 0.21); }
+.three .caption { white-space: normal; }
+.three .caption.hare { inset: 18.5% 0 auto 43%; translate: 0 -50%; }
+.three .caption.lynx { inset: 62% 0 auto; text-align: center; }
+.three .caption.fox { inset: 85% 43% auto 0; translate: 0 -50%; text-align: right; }
+.three.roomy { --lynx-end: 71%; }
+/* On a phone, three captions would crowd the numbers. */
+@container (max-width: 26rem) {
+  .three.roomy { --lynx-end: 65%; }
+  .three.roomy .caption { display: none; }
+  .three.roomy .bead:not(.seen) { width: 44%; height: 30%; font-size: calc(var(--cell) * 0.26); }
+}
 
 .bead.alike { background: var(--own); color: white; }
 .board .bead.seen {

@@ -27,6 +27,7 @@ pub view Grid(game: game) {
     class="board"
     class.roomy={@columns.size <= 4}
     class.dense={@columns.size > 6}
+    class.three={game.briefing.seats(:lynx)}
     class.solved={game.attempt.is_solved()}
     data-lens={game.lens?.name}
     style.--rows={@rows.size}
@@ -124,7 +125,7 @@ view Cell(game: game, hand: pencil, deal: Deal) {
   </button>
 }
 
-// A cell has both players' numbers, unless it's being seen through one player's eyes.
+// A cell has every player's number, unless it's being seen through one player's eyes.
 view Numbers(game: game, deal: Deal) {
   if game.lens is some(player) {
     number = game.briefing.fact(player).of(deal)

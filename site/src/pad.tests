@@ -12,6 +12,12 @@ test "the grid has each deal, with the number that each player would hear" {
   expect tab.texts(css(".deck")) == ["Cards run from 1 to 3. Hare’s card is never the higher."]
 }
 
+test "with Lynx, each cell has her number too" {
+  tab = open_tab("/?case=sum.product.gap.hare_no_higher.1.4.2")
+  expect tab.texts(css(".bead.lynx")) == ["0", "1", "2", "3", "0", "1", "2", "0", "1", "0"]
+  expect tab.name_of(cell("2 & 3")) == "2 & 3: sum 5, product 6, gap 1"
+}
+
 test "a click crosses a deal out, and another brings it back" {
   tab = open_tab("/")
   click_cells(tab, ["1 & 3", "2 & 3", "1 & 3"])

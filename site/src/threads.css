@@ -2,4 +2,10 @@
 path { fill: none; stroke-width: 3px; stroke-linecap: round; opacity: 0.75; vector-effect: non-scaling-stroke; }
 .hare { stroke: var(--hare-ink); }
 .fox { stroke: var(--fox-ink); }
+.lynx { stroke: var(--lynx-ink); }
 .pile { stroke: oklch(0.5 0.13 var(--hue)); }
+
+/* On a phone, three thick threads would hide the numbers that they pass. */
+@container (max-width: 26rem) {
+  .three path:not(.pile) { stroke-width: 1.5px; }
+}

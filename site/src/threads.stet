@@ -6,23 +6,36 @@ import ./knowledge { Player, lookalikes }
 
 data Point { x: F64, y: F64 }
 
+const middle = Point { x: 0.5, y: 0.5 }
+
+// These are the places of the numbers in a cell, which grid.css sets.
+table place_in_cell(player: Player, has_lynx: Bool) -> Point {
+  :hare | false => Point { x: 0.3, y: 0.3 }
+  :fox  | false => Point { x: 0.7, y: 0.7 }
+  :hare | true  => Point { x: 0.26, y: 0.2 }
+  :fox  | true  => Point { x: 0.74, y: 0.8 }
+  :lynx | _     => middle
+}
+
 // Neighboring numbers are a golden angle apart, so that their piles never have similar colors.
 pub fn hue_of(number: Int) -> Int { number * 137 % 360 }
 
 // `corner` is the deal in the top left cell.
 pub view Threads(game: game, corner: Deal, rows: Int, columns: Int) {
-  <svg class="threads" viewBox="0 0 {columns} {rows}" aria-hidden="true">
+  <svg class="threads" class.three={game.briefing.seats(:lynx)} viewBox="0 0 {columns} {rows}" aria-hidden="true">
     if game.lens is some(player) {
       for pile in hints.piles(game.briefing.fact(player), game.attempt.standing())
           if not pile.is_lone() {
-        <path class="pile" style.--hue={hue_of(pile.number)} d={thread(pile.deals, corner, 0.5)}/>
+        <path
+          class="pile"
+          style.--hue={hue_of(pile.number)}
+          d={thread(pile.deals, corner, middle)}
+        />
       }
     } else if game.supposed is some(deal) {
       for player in game.briefing.players() {
         alike = lookalikes(game.briefing.fact(player), deal, game.attempt.standing())
-
-        // These are the places of the two numbers in a cell, which grid.css sets.
-        inset = if player == :hare { 0.3 } else { 0.7 }
+        inset = place_in_cell(player, game.briefing.seats(:lynx))
         if alike.size > 1 {
           <path class={player.name} d={thread(alike, corner, inset)}/>
         }
@@ -32,10 +45,10 @@ pub view Threads(game: game, corner: Deal, rows: Int, columns: Int) {
 }
 
 // Joins the deals in order, at a point that's `inset` across and down each one's cell.
-fn thread(deals: [Deal], corner: Deal, inset: F64) -> Text {
+fn thread(deals: [Deal], corner: Deal, inset: Point) -> Text {
   points = deals.map(deal => Point {
-    x: F64(deal.fox - corner.fox) + inset,
-    y: F64(deal.hare - corner.hare) + inset,
+    x: F64(deal.fox - corner.fox) + inset.x,
+    y: F64(deal.hare - corner.hare) + inset.y,
   })
 
   var path = ""

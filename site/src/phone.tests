@@ -1,0 +1,85 @@
+// Three players have to fit a phone that's 360 pixels wide.
+import test_tabs { BoundingBox, BrowserTab, css, open_tab }
+import ./links
+import ./model { Model }
+import ./playing { cell, cells_that_are, click_cells, labels }
+
+with test_tabs
+
+const seats = ["hare", "lynx", "fox"]
+
+fn is_inside(inner: BoundingBox, outer: BoundingBox) -> Bool {
+  outer.x <= inner.x
+    and outer.y <= inner.y
+    and inner.x + inner.width <= outer.x + outer.width
+    and inner.y + inner.height <= outer.y + outer.height
+}
+
+fn are_apart(one: BoundingBox, other: BoundingBox) -> Bool {
+  one.x + one.width <= other.x
+    or other.x + other.width <= one.x
+    or one.y + one.height <= other.y
+    or other.y + other.height <= one.y
+}
+
+fn expect_room_for(tab: BrowserTab, selectors: [Text], within: Str) {
+  frame = tab.bounding_box(within)
+  boxes = selectors.map(selector => tab.bounding_box(css(selector)))
+  for at, box in boxes {
+    expect is_inside(box, frame) and boxes[..at].all(earlier => are_apart(earlier, box))
+  }
+}
+
+fn expect_no_spill(tab: BrowserTab) {
+  for selector in ["html", ".pad", ".rounds", ".seat"] {
+    expect not tab.overflows_horizontally(css(selector))
+  }
+}
+
+fn open_phone(name: Str) -> BrowserTab {
+  tab = open_tab("/?case={name}")
+  tab.resize(360, 740)
+  tab
+}
+
+// The final round has the longest button and the fullest history.
+fn play_through(tab: BrowserTab, name: Str) {
+  puzzle = links.case_named(name)?.puzzle else panic("there's no such puzzle")
+  model = Model(puzzle.setup, puzzle.truth)
+  for done in 0..model.round_count() {
+    expect_no_spill(tab)
+    click_cells(tab, labels(model.going(done)))
+    tab.click(css(".pad .primary"))
+  }
+
+  expect_no_spill(tab)
+}
+
+test "the largest grid with Lynx shows every number, and all three players" {
+  set_time_limit(180s)
+  name = "score.product.gap.anything.1.7.4"
+  tab = open_phone(name)
+  deals = cells_that_are(tab, "open")
+  expect deals.size == 49
+  for label in deals {
+    expect_room_for(tab, seats.map(seat => "[data-deal='{label}'] .bead.{seat}"), cell(label))
+  }
+
+  expect not tab.overflows_horizontally(css(".bead"))
+  for part in [".scene svg > g > g > ", ".thought", ".seat"] {
+    expect_room_for(tab, seats.map(seat => "{part}.{seat}"), css(".scene"))
+  }
+
+  play_through(tab, name)
+  expect cells_that_are(tab, "found") == ["4 & 1"] and tab.count(css(".rounds li")) == 5
+}
+
+test "the longest history fits" {
+  set_time_limit(180s)
+  name = "sum.score.last_digit.anything.1.5.8"
+  tab = open_phone(name)
+  play_through(tab, name)
+  expect cells_that_are(tab, "found") == ["3 & 5"] and tab.count(css(".rounds .lynx")) == 11
+  rounds = List.filled_by(11, at => ".rounds li:nth-child({at + 1})")
+  expect_room_for(tab, rounds, css(".pad"))
+}
