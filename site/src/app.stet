@@ -15,7 +15,7 @@ view Page() {
   live case = links.case_named(router.query("case") else @opening_name)
 
   if @case is some(case) {
-    <Table key={case.name} case={case}><Masthead current={case.name}/></Table>
+    <Table key={case.name} case={case}><Masthead current={case.name} has_lynx={case.puzzle.setup.briefing.seats(:lynx)}/></Table>
   } else {
     <Lost/>
   }
@@ -23,7 +23,7 @@ view Page() {
 
 view Lost() {
   <div class="app dark">
-    <Masthead current=""/>
+    <Masthead current="" has_lynx={false}/>
     <main class="lost">
       <h2>"There’s no such case"</h2>
       <p>"Perhaps the link was cut short."</p>

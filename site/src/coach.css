@@ -5,6 +5,7 @@ p { margin: 0; font-size: 0.925rem; line-height: 1.4; }
 .reading b { color: var(--cream); font-weight: 600; }
 .hare { --glow: var(--hare-glow); }
 .fox { --glow: var(--fox-glow); }
+.lynx { --glow: var(--lynx-glow); }
 
 .asks { display: flex; flex-wrap: wrap; align-items: center; gap: 0.4rem; margin-top: 0.15rem; }
 .label { display: flex; align-items: center; gap: 0.3rem; margin-right: auto; color: var(--gold); font-size: 0.9rem; }
@@ -13,6 +14,9 @@ p { margin: 0; font-size: 0.925rem; line-height: 1.4; }
 .asks button { min-height: 2.1rem; padding-inline: 0.8rem; border: 1px solid #ffffff38; background: none; color: var(--cream); }
 .asks button:hover { background: #ffffff14; }
 .asks button[aria-pressed="true"] { border-color: var(--gold); background: var(--gold); color: var(--ink); }
+/* Four buttons need a row to themselves. */
+.three .label { width: 100%; }
+.three button { flex: 1; }
 
 [role="status"]:empty { margin-top: -0.55rem; }
 .nudge { padding: 0.6rem 0.8rem; border: 1px solid #f3c55b77; border-radius: 10px; background: #f3c55b17; }

@@ -1,5 +1,7 @@
 import test_tabs { BrowserTab, css, open_tab }
-import ./playing { cell, cells_that_are, click_cells, finish_first_round }
+import ./playing {
+  cell, cells_that_are, click_cells, finish_first_round, finish_first_round_with_lynx,
+}
 
 with test_tabs
 
@@ -125,4 +127,47 @@ test "an explanation counts the lookalikes when there are too many to name" {
   click_cells(tab, ["1 & 4"])
   tab.click("Explain a deal")
   expect tab.has_text(css(".nudge"), "“lower card 1”, which also fits 3 other deals, so his")
+}
+
+test "the hints show a deal that only Lynx's ear rules out" {
+  tab = open_tab("/?case=sum.product.gap.hare_no_higher.1.4.2")
+  finish_first_round_with_lynx(tab)
+  click_cells(tab, ["2 & 4", "3 & 3"])
+  tab.click("Turn the cards over")
+  expect tab.texts(css(".verdict")) == ["Not yet. 1 more deal has to go."]
+
+  tab.click("Explain a deal")
+  expect tab.texts(css(".nudge")) == [
+    "Suppose it’s 1 & 3. Lynx would hear “gap 2”, which also fits 2 & 4, so her ear would be still. "
+      + "But it twitches, so cross it out. "
+      + "(A deal that you’ve just crossed out still counts until the round is over.)",
+  ]
+
+  tab.click("See as Lynx")
+  expect tab.texts(css(".lone .deal")) == ["3 & 3", "2 & 3"]
+  expect tab.texts(css(".shared .deal")) == ["1 & 3", "2 & 4"]
+  expect tab.texts(css(".shared h4")) == ["Alike, so her ear would be still"]
+
+  tab.reload()
+  expect cells_that_are(tab, "crossed") == ["2 & 4", "3 & 3"]
+  click_cells(tab, ["1 & 3"])
+  tab.click("Turn the cards over")
+  expect tab.texts(css(".awards .won")) == ["Solved"]
+}
+
+test "an explanation names the first ear that disagrees, and all three to bring a deal back" {
+  tab = open_tab("/?case=sum.product.gap.hare_no_higher.1.4.2")
+  click_cells(tab, ["1 & 1", "1 & 2"])
+  tab.click("Explain a deal")
+
+  // Lynx's ear disagrees with 1 & 4 too.
+  expect tab.has_text(css(".nudge"), "Suppose it’s 1 & 4. Fox would hear “product 4”")
+  click_cells(tab, ["2 & 4"])
+  tab.click("Explain a deal")
+  expect tab.texts(css(".nudge")) == [
+    "Suppose it’s 2 & 4. Hare would hear “sum 6”, which also fits 3 & 3, so her ear would be still. "
+      + "Fox would hear “product 8”, which fits no other deal, so his ear would twitch. "
+      + "Lynx would hear “gap 2”, which also fits 1 & 3, so her ear would be still. "
+      + "That’s just what you see, so bring it back.",
+  ]
 }

@@ -29,6 +29,7 @@ pub helper game(name: Text, puzzle: Puzzle) {
   pub var pointed: Deal? = none
 
   pub live briefing = puzzle.setup.briefing
+  pub live has_lynx = @briefing.seats(:lynx)
   pub live nudged: Deal? = @nudge?.deal()
 
   // The deal whose lookalikes are shown. One that has gone can be pointed at, but not supposed.
@@ -105,6 +106,7 @@ pub helper game(name: Text, puzzle: Puzzle) {
       :redo => redo()
       :see_as_hare => toggle_lens(:hare)
       :see_as_fox => toggle_lens(:fox)
+      :see_as_lynx => toggle_lens(:lynx)
       :explain => ask_for_nudge()
     }
   }

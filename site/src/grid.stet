@@ -27,7 +27,7 @@ pub view Grid(game: game) {
     class="board"
     class.roomy={@columns.size <= 4}
     class.dense={@columns.size > 6}
-    class.three={game.briefing.seats(:lynx)}
+    class.three={game.has_lynx}
     class.solved={game.attempt.is_solved()}
     data-lens={game.lens?.name}
     style.--rows={@rows.size}

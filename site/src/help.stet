@@ -2,7 +2,7 @@
 import widgets/shortcuts
 import ./commands
 
-pub view Help() {
+pub view Help(has_lynx: Bool) {
   <div class="help">
     <div>
       <h3>"At the table"</h3>
@@ -37,7 +37,7 @@ pub view Help() {
         "Click or tap a deal to cross it out, or drag the mouse over several. The arrow keys move "
         "about the grid, and Space crosses out."
       </p>
-      <shortcuts.Sheet commands={commands.all}/>
+      <shortcuts.Sheet commands={commands.offered(has_lynx)}/>
     </div>
   </div>
 }

@@ -81,7 +81,7 @@ pub fn rivals(attempt: Attempt, player: Player, deal: Deal) -> List<Deal> {
   lookalikes(fact, deal, attempt.standing()).filter(other => other != deal)
 }
 
-// One thing to do next. The witness is a player whose ear would have behaved differently.
+// One thing to do next. The witness is the first player whose ear would have behaved differently.
 pub type Nudge = cross_out(deal: Deal, witness: Player) | bring_back(deal: Deal) | go_on
 
 // A wrong cross comes first, since it shows that something has been misunderstood.
@@ -97,13 +97,22 @@ pub fn nudge(attempt: Attempt) -> Nudge {
     :go_on => attempt.are_crosses_right()
   }
 
+  // The witness is at the table, and the ears of those who come before all agree with the deal.
+  claim if result is :cross_out(deal, witness) {
+    briefing.seats(witness) and every earlier: Player {
+      if Int(earlier) < Int(witness) {
+        briefing.ears(deal, left).twitches(earlier) == attempt.ears().twitches(earlier)
+      }
+    }
+  }
+
   // Nobody who follows a hint loses the true deal by it.
   claim if result is :cross_out(deal, _) { deal != attempt.puzzle.truth() }
 
   if attempt.mistaken().first() is some(deal) { return :bring_back(deal) }
   deal = attempt.missed().first() else return :go_on
   supposed = attempt.puzzle.setup.briefing.ears(deal, attempt.round().before)
-  :cross_out(deal, witness: if supposed.hare != attempt.round().ears.hare { :hare } else { :fox })
+  :cross_out(deal, witness: supposed.disagreeing(attempt.round().ears)[0])
 }
 
 pub fn Nudge.deal(self) -> Deal? {

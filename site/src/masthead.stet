@@ -16,8 +16,8 @@ var panel: Panel? = none
 
 pub fn open(chosen: Panel) { @panel = chosen }
 
-// `current` is the name of the case that's on the screen.
-pub view Masthead(current: Str) {
+// `current` is the name of the case that's on the screen, and `has_lynx` is about that case.
+pub view Masthead(current: Str, has_lynx: Bool) {
   <header class="masthead">
     <h1>"The Twitching Ear"</h1>
     <Opener opens={:cases}><Icon name={icons.layout_grid}/></Opener>
@@ -34,7 +34,7 @@ pub view Masthead(current: Str) {
       </header>
       match shown {
         :cases => <Casebook current={current} on.pick={@panel = none}/>
-        :help => <Help/>
+        :help => <Help has_lynx={has_lynx}/>
         :new_deal => <NewDeal current={current} on.pick={@panel = none}/>
       }
     </Dialog>

@@ -35,6 +35,12 @@ pub fn solve_first_case(tab: BrowserTab) {
   tab.click("Turn the cards over")
 }
 
+// This is for case 13, in which sum, product and gap are told of 2 & 3.
+pub fn finish_first_round_with_lynx(tab: BrowserTab) {
+  click_cells(tab, ["1 & 1", "1 & 2", "1 & 4", "2 & 2", "3 & 4", "4 & 4"])
+  tab.click("Next round")
+}
+
 pub fn play_to_the_end(tab: BrowserTab, puzzle: Puzzle) {
   for round in puzzle.rounds {
     for deal in round.before {

@@ -8,21 +8,20 @@ import ./wording
 pub view Scene(game: game) {
   live is_solved = game.attempt.is_solved()
   live ears = game.attempt.ears()
-  live has_lynx = game.briefing.seats(:lynx)
 
   // The table tries on the deal that's pointed at. It shows the true one only at the end.
   live shown: Deal? = game.attempt.answer() else game.supposed
 
   // Lynx sits in the middle. The picture grows on each side, where Hare and Fox move over, and at
   // the top, for the thoughts.
-  live room = if @has_lynx { 48 } else { 0 }
-  live headroom = if @has_lynx { 54 } else { 0 }
+  live room = if game.has_lynx { 48 } else { 0 }
+  live headroom = if game.has_lynx { 54 } else { 0 }
 
-  <figure class="scene" class.solved={@is_solved} class.three={@has_lynx}>
+  <figure class="scene" class.solved={@is_solved} class.three={game.has_lynx}>
     <svg
       viewBox="{-@room} {-@headroom} {560 + 2 * @room} {300 + @headroom}"
       role="img"
-      aria-label="{if @has_lynx { "Hare, Fox and Lynx" } else { "Hare and Fox" }} at a card table"
+      aria-label="{if game.has_lynx { "Hare, Fox and Lynx" } else { "Hare and Fox" }} at a card table"
     >
       <Room/>
       // The key makes each round's twitch begin afresh.
@@ -39,7 +38,7 @@ pub view Scene(game: game) {
           </g>
         }
       </g>
-      <Tabletop room={@room} has_lynx={@has_lynx}/>
+      <Tabletop room={@room} has_lynx={game.has_lynx}/>
       for player in game.briefing.players() {
         <Thought player={player} briefing={game.briefing} deal={@shown} is_known={@is_solved}/>
       }

@@ -1,5 +1,5 @@
 import test_tabs { BrowserTab, css, open_tab, role }
-import ./playing { cell, click_cells, finish_first_round, solve_first_case }
+import ./playing { cell, finish_first_round, finish_first_round_with_lynx, solve_first_case }
 
 with test_tabs
 
@@ -60,8 +60,7 @@ test "Lynx has a seat, a thought, a fact and an ear, but no card" {
   expect tab.texts(css(".thought .number")) == ["6?", "8?", "2?"]
   expect tab.texts(css(".playing-card text")) == ["2?", "4?"]
 
-  click_cells(tab, ["1 & 1", "1 & 2", "1 & 4", "2 & 2", "3 & 4", "4 & 4"])
-  tab.click("Next round")
+  finish_first_round_with_lynx(tab)
   expect tab.is_visible("Right! 4 deals are left, and now all three ears twitch.")
   expect tab.count(css(".scene .lynx .ear.twitching")) == 1
   expect tab.count(css(".rounds .lynx")) == 2 and tab.count(css(".rounds .lynx.twitching")) == 1

@@ -12,11 +12,12 @@ import ./scene { Scene }
 // top.
 pub view Table(case: Case, children: view()) {
   live current = game(case.name, case.puzzle)
+  live offered = commands.offered(@current.has_lynx)
   var listener = shortcuts.Listener()
 
   <div
     class="app dark"
-    on.keydown={if @listener.press(event, commands.all) is some(order) { @current.obey(order) }}
+    on.keydown={if @listener.press(event, @offered) is some(order) { @current.obey(order) }}
   >
     children()
     <main class="table">

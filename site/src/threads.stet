@@ -22,7 +22,7 @@ pub fn hue_of(number: Int) -> Int { number * 137 % 360 }
 
 // `corner` is the deal in the top left cell.
 pub view Threads(game: game, corner: Deal, rows: Int, columns: Int) {
-  <svg class="threads" class.three={game.briefing.seats(:lynx)} viewBox="0 0 {columns} {rows}" aria-hidden="true">
+  <svg class="threads" class.three={game.has_lynx} viewBox="0 0 {columns} {rows}" aria-hidden="true">
     if game.lens is some(player) {
       for pile in hints.piles(game.briefing.fact(player), game.attempt.standing())
           if not pile.is_lone() {
@@ -35,7 +35,7 @@ pub view Threads(game: game, corner: Deal, rows: Int, columns: Int) {
     } else if game.supposed is some(deal) {
       for player in game.briefing.players() {
         alike = lookalikes(game.briefing.fact(player), deal, game.attempt.standing())
-        inset = place_in_cell(player, game.briefing.seats(:lynx))
+        inset = place_in_cell(player, game.has_lynx)
         if alike.size > 1 {
           <path class={player.name} d={thread(alike, corner, inset)}/>
         }

@@ -75,9 +75,12 @@ pub fn nudge(nudge: Nudge, attempt: Attempt) -> Text {
       "Suppose it’s {deal.label()}. {supposing(deal, witness, attempt)} But {seen}, so cross it out."
         + pencil_note(deal, [witness], attempt)
     }
-    :bring_back(deal) => "Suppose it’s {deal.label()}. {supposing(deal, :hare, attempt)} {supposing(deal, :fox, attempt)}"
-      + " That’s just what you see, so bring it back."
-      + pencil_note(deal, attempt.puzzle.setup.briefing.players(), attempt)
+    :bring_back(deal) => {
+      players = attempt.puzzle.setup.briefing.players()
+      reasons = players.map(player => supposing(deal, player, attempt)).join(" ")
+      "Suppose it’s {deal.label()}. {reasons} That’s just what you see, so bring it back."
+        + pencil_note(deal, players, attempt)
+    }
     :go_on => "Your crosses are all in the right places. Finish the round."
   }
 }
