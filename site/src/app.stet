@@ -15,7 +15,9 @@ view Page() {
   live case = links.case_named(router.query("case") else @opening_name)
 
   if @case is some(case) {
-    <Table key={case.name} case={case}><Masthead current={case.name} has_lynx={case.puzzle.setup.briefing.seats(:lynx)}/></Table>
+    <Table key={case.name} case={case}>
+      <Masthead current={case.name} has_lynx={case.puzzle.setup.briefing.seats(:lynx)}/>
+    </Table>
   } else {
     <Lost/>
   }

@@ -1,5 +1,8 @@
 import test_tabs { BrowserTab, css, open_blank_tab, open_tab, role }
-import ./playing { cells_that_are, click_cells, finish_first_round, solve_first_case }
+import ./playing {
+  cells_that_are, click_cells, finish_first_round, finish_first_round_with_lynx, play_to_the_end,
+  solve_first_case,
+}
 
 with test_tabs
 
@@ -15,20 +18,20 @@ test "each case keeps its own place, through a change of case and a reload" {
   finish_first_round(tab)
   click_cells(tab, ["3 & 3"])
   pick_case(tab, "two-quiet-ears")
-  expect heading(tab) == "Two quiet ears Case 2 of 12" and not tab.is_visible(role(:dialog))
+  expect heading(tab) == "Two quiet ears Case 2 of 15" and not tab.is_visible(role(:dialog))
   expect tab.texts(css(".tally")) == ["0 of 10 crossed out"]
 
   tab.back()
   tab.reload()
-  expect heading(tab) == "The tell Case 1 of 12" and tab.is_visible("Round 2 of 2")
+  expect heading(tab) == "The tell Case 1 of 15" and tab.is_visible("Round 2 of 2")
   expect cells_that_are(tab, "crossed") == ["3 & 3"]
 }
 
 test "a solved case stays on the screen, and the next visit opens the next one" {
   tab = open_tab("/")
   solve_first_case(tab)
-  expect heading(tab) == "The tell Case 1 of 12"
-  expect heading(open_tab("/")) == "Two quiet ears Case 2 of 12"
+  expect heading(tab) == "The tell Case 1 of 15"
+  expect heading(open_tab("/")) == "Two quiet ears Case 2 of 15"
 }
 
 test "the list shows each case's size and stars, and a reload doesn't hide a hint" {
@@ -67,7 +70,7 @@ test "a broken link leads to the list of cases" {
   tab = open_tab("/?case=the-te")
   expect tab.is_visible("There’s no such case")
   tab.click("Choose a case")
-  expect tab.count(css(".casebook a")) == 12
+  expect tab.count(css(".casebook a")) == 15
 }
 
 test "a later case explains an ear only when it's asked to" {
@@ -100,7 +103,7 @@ test "the largest grid, its hints and the dialogs all fit a small phone" {
 
 test "nothing that's pressed at random makes the page panic" {
   set_time_limit(180s)
-  for address in ["/", "/?case=whose-is-whose", "/?case=nowhere"] {
+  for address in ["/", "/?case=whose-is-whose", "/?case=three-at-the-table", "/?case=nowhere"] {
     tab = open_tab(address)
     tab.run_random_steps(40)
     tab.close()
@@ -135,7 +138,36 @@ test "once every case is solved, a visit opens the first" {
   records = cases.all.map(case => `"` + case.name + `": {"best_stars": 1}`)
   tab.store(:local, "twitching-ear", `{"records": {` + records.join(", ") + "}}")
   tab.visit("/")
-  expect heading(tab) == "The tell Case 1 of 12"
+  expect heading(tab) == "The tell Case 1 of 15"
   tab.click("Cases")
-  expect tab.count(css(".casebook .won")) == 12
+  expect tab.count(css(".casebook .won")) == 15
+}
+
+test "someone who has solved the first twelve cases keeps their stars, and meets Lynx" {
+  tab = open_blank_tab()
+  records = cases.all[..12].map(case => `"` + case.name + `": {"best_stars": 2}`)
+  tab.store(:local, "twitching-ear", `{"records": {` + records.join(", ") + "}}")
+  tab.visit("/")
+  expect heading(tab) == "Three at the table Case 13 of 15"
+  tab.click("Cases")
+  expect tab.count(css(".casebook .won")) == 24
+}
+
+test "a link with Lynx opens a case with its stars, a fresh deal or nothing" {
+  tab = open_tab("/?case=sum.product.gap.hare_no_higher.1.4.2")
+  expect heading(tab) == "Three at the table Case 13 of 15"
+  play_to_the_end(tab, cases.all[12].puzzle)
+  tab.visit("/?case=three-at-the-table")
+  expect tab.texts(css(".awards .won")) == ["Solved", "No slips", "No hints"]
+
+  tab.visit("/?case=sum.product.gap.hare_no_higher.1.4.3")
+  expect heading(tab) == "A fresh deal"
+  expect tab.has_text(css(".brief p"), "It’s the sum against the product against the gap.")
+  finish_first_round_with_lynx(tab)
+  click_cells(tab, ["1 & 3", "2 & 3", "3 & 3"])
+  tab.click("Turn the cards over")
+  expect tab.is_visible("It was 2 & 4!")
+
+  tab.visit("/?case=sum.product.gap.hare_no_higher.1.4.5")
+  expect tab.is_visible("There’s no such case")
 }

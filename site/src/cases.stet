@@ -89,6 +89,28 @@ pub const all: List<Case> = [
       + "nobody knows, until somebody does.",
     puzzle: dealt(:sum, :product, :hare_no_higher, (1, 9), (2, 8)),
   },
+  Case {
+    name: "three-at-the-table",
+    title: "Three at the table",
+    lesson: "Lynx has no card, but she’s told a third fact, and her number is in the middle of each "
+      + "cell. A deal stays only if it fits all three ears.",
+    puzzle: dealt(:sum, :product, :hare_no_higher, (1, 4), (2, 3), lynx: :gap),
+    is_guided: true,
+  },
+  Case {
+    name: "lynx-knows",
+    title: "Lynx knows",
+    lesson: "A twitch says that someone is certain, but not of what. Try each deal against Hare’s "
+      + "ear and Fox’s, as well as hers.",
+    puzzle: dealt(:lower, :sum, :hare_no_higher, (1, 6), (3, 3), lynx: :product),
+  },
+  Case {
+    name: "the-last-word",
+    title: "The last word",
+    lesson: "There’s a lot to keep in mind, so take one player at a time. A deal goes if even one of "
+      + "the three ears disagrees with it.",
+    puzzle: dealt(:sum, :multiple, :hare_no_higher, (1, 7), (1, 6), lynx: :lower),
+  },
 ]
 
 pub fn position_of(name: Str) -> Size? { all.find_where(case => case.name == name) }
@@ -101,10 +123,11 @@ fn dealt(
   pairing: Pairing,
   cards: (Card, Card),
   truth: (Card, Card),
+  lynx: Fact? = none,
 ) -> Puzzle {
   setup = Setup {
     deck: Deck { lowest: cards.0, highest: cards.1, pairing },
-    briefing: Briefing { hare, fox },
+    briefing: Briefing { hare, fox, lynx },
   }
 
   Puzzle.play_out(setup, Deal { hare: truth.0, fox: truth.1 }) else panic("a case has no solution")

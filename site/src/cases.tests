@@ -4,7 +4,8 @@ fn summary(puzzle: Puzzle) -> Text {
     .map(round => {
       hare = if round.ears.hare { "H" } else { "-" }
       fox = if round.ears.fox { "F" } else { "-" }
-      "{hare}{fox}{round.before.size - round.after.size}"
+      lynx = round.ears.lynx.map(twitches => if twitches { "L" } else { "-" }) else ""
+      "{hare}{fox}{lynx}{round.before.size - round.after.size}"
     })
     .join(" ")
 }
@@ -24,7 +25,17 @@ test "each case plays out as it was designed to" {
     "--7 --3 --3 --3 --1 -F18",
     "--18 --3 --2 --2 H-19",
     "--27 --3 --1 --1 --1 --1 --1 --1 -F8",
+    "-F-6 HFL3",
+    "--L10 --L3 --L3 -FL4",
+    "---12 ---5 ---3 ---3 H--2 H-L2",
   ]
+}
+
+test "the last rounds of the cases with Lynx rule out the deals that they should" {
+  (knows, last_word) = (all[13].puzzle.rounds, all[14].puzzle.rounds)
+  expect knows[3].before.filter(deal => knows[3].rules_out(deal)).map(deal => deal.label())
+    == ["3 & 5", "3 & 6", "4 & 4", "4 & 5"]
+  expect last_word[4].after.map(deal => deal.label()) == ["1 & 6", "2 & 4", "2 & 6"]
 }
 
 test "each case has a name of its own" {

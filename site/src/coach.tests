@@ -21,6 +21,15 @@ test "a guided case says what a twitch and a still ear each reveal" {
   ]
 }
 
+test "the first case with Lynx reads her ear too" {
+  tab = open_tab("/?case=three-at-the-table")
+  expect tab.count(css(".reading")) == 3
+  expect tab.texts(css(".reading.lynx")) == [
+    "Lynx is in doubt, so two or more deals on the grid fit her gap. "
+      + "Cross out every deal that has its gap to itself.",
+  ]
+}
+
 test "pointing at a deal strings a thread through its lookalikes for each player" {
   tab = open_tab("/")
   tab.hover(cell("1 & 3"))
@@ -33,7 +42,7 @@ test "pointing at a deal strings a thread through its lookalikes for each player
 }
 
 test "with Lynx there's a third thread, and each runs through its own player's numbers" {
-  tab = open_tab("/?case=sum.product.gap.hare_no_higher.1.4.2")
+  tab = open_tab("/?case=three-at-the-table")
   tab.hover(cell("2 & 2"))
   expect knots(tab, ".hare") == ["2.26,0.20", "1.26,1.20"]
   expect knots(tab, ".fox") == ["3.74,0.80", "1.74,1.80"]
@@ -130,7 +139,7 @@ test "an explanation counts the lookalikes when there are too many to name" {
 }
 
 test "the hints show a deal that only Lynx's ear rules out" {
-  tab = open_tab("/?case=sum.product.gap.hare_no_higher.1.4.2")
+  tab = open_tab("/?case=three-at-the-table")
   finish_first_round_with_lynx(tab)
   click_cells(tab, ["2 & 4", "3 & 3"])
   tab.click("Turn the cards over")
@@ -156,7 +165,7 @@ test "the hints show a deal that only Lynx's ear rules out" {
 }
 
 test "an explanation names the first ear that disagrees, and all three to bring a deal back" {
-  tab = open_tab("/?case=sum.product.gap.hare_no_higher.1.4.2")
+  tab = open_tab("/?case=three-at-the-table")
   click_cells(tab, ["1 & 1", "1 & 2"])
   tab.click("Explain a deal")
 

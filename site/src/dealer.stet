@@ -1,4 +1,4 @@
-// Finds puzzles beyond the twelve cases. It only proposes deals, and Puzzle.play_out decides.
+// Finds puzzles beyond the cases. It only proposes deals, and Puzzle.play_out decides.
 import random
 import ./deals { Card, Deal, Deck, Pairing }
 import ./facts { Fact }

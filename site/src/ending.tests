@@ -31,6 +31,32 @@ test "the classic riddle can be played to its end" {
   expect tab.texts(css(".story-of.hare li"))
     == ["3 & 7 round 1", "5 & 5 round 1", "1 & 9 round 9", "4 & 6 round 9"]
   expect tab.texts(css(".story-of.fox li")) == ["4 & 4 round 8"]
+  tab.click("Next case")
+  expect tab.has_text(css(".brief h2"), "Three at the table")
+}
+
+test "Lynx has her story too, and her three cases lead on to a new deal" {
+  set_time_limit(120s)
+  tab = open_tab("/?case=three-at-the-table")
+  play_to_the_end(tab, cases.all[12].puzzle)
+  expect tab.texts(css(".story-of p")) == [
+    "Hare heard “sum 5”, which fitted 1 other deal. She knew by round 2.",
+    "Fox heard “product 6”, which fitted no other deal. He knew from the start.",
+    "Lynx heard “gap 1”, which fitted 2 other deals. She knew by round 2.",
+  ]
+  expect tab.texts(css(".story-of.lynx li")) == ["1 & 2 round 1", "3 & 4 round 1"]
+
+  tab.click("Next case")
+  play_to_the_end(tab, cases.all[13].puzzle)
+  expect tab.texts(css(".story-of p")) == [
+    "Hare heard “lower card 3”, which fitted 3 other deals. She knew only when you did.",
+    "Fox heard “sum 6”, which fitted 2 other deals. He knew by round 4.",
+    "Lynx heard “product 9”, which fitted no other deal. She knew from the start.",
+  ]
+
+  tab.click("Next case")
+  play_to_the_end(tab, cases.all[14].puzzle)
+  expect tab.is_visible("It was 1 & 6!") and tab.is_visible("Deal another")
 }
 
 test "a double click on Next round isn't a slip" {
@@ -71,7 +97,7 @@ test "each kind of hint costs the star for taking none" {
 }
 
 test "L sees as Lynx, and costs that star too" {
-  tab = open_tab("/?case=sum.product.gap.hare_no_higher.1.4.2")
+  tab = open_tab("/?case=three-at-the-table")
   tab.press("l")
   expect tab.attribute("See as Lynx", "aria-pressed") == "true" and tab.count(css(".seen")) == 10
   finish_first_round_with_lynx(tab)

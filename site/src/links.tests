@@ -70,6 +70,9 @@ test "each case keeps its name and its puzzle" {
     ("full-house", "product.score.anything.1.6.5", "4 & 1 in 6"),
     ("common-ground", "multiple.sum.hare_no_higher.1.9.6", "6 & 8 in 5"),
     ("the-long-silence", "sum.product.hare_no_higher.1.9.8", "2 & 8 in 9"),
+    ("three-at-the-table", "sum.product.gap.hare_no_higher.1.4.2", "2 & 3 in 2"),
+    ("lynx-knows", "lower.sum.product.hare_no_higher.1.6.6", "3 & 3 in 4"),
+    ("the-last-word", "sum.multiple.lower.hare_no_higher.1.7.7", "1 & 6 in 6"),
   ] {
     case = case_named(name) else panic("{name} leads nowhere")
     expect outcome(case) == expected and case_named(link) == case
@@ -78,14 +81,14 @@ test "each case keeps its name and its puzzle" {
 
 // A line for each link that tells Hare this fact, with where it leads and the name that it's saved
 // under. It includes the decks that only a typed link can ask for.
-fn links_from(hare: Str) -> List<Text> {
+fn links_from(hare: Str, other_facts: [Str]) -> List<Text> {
   var lines = List<Text>()
-  for fox in fact_names.words() {
+  for others in other_facts {
     for pairing in pairing_names.words() {
       for lowest in 1..=9 {
         for highest in lowest..=9 {
           for place in 1..=81 {
-            link = "{hare}.{fox}.{pairing}.{lowest}.{highest}.{place}"
+            link = "{hare}.{others}.{pairing}.{lowest}.{highest}.{place}"
             case = case_named(link) else break
             lines.push("{link} {case.name} {outcome(case)}\n")
           }
@@ -110,7 +113,27 @@ test "every link leads to the puzzle that it always has" {
     ("remainder", 1500, 0xcaf75d3b),
     ("multiple", 1042, 0xcb90d556),
   ] {
-    lines = links_from(hare)
+    lines = links_from(hare, fact_names.words().list())
+    expect (hare, lines.size, Int(crc.crc32(0, lines.join("")))) == (hare, count, checksum)
+  }
+}
+
+test "every link with Lynx leads to the puzzle that it always has" {
+  set_time_limit(300s)
+  names = fact_names.words().list()
+  pairs = names.flat_map(fox => names.map(lynx => "{fox}.{lynx}"))
+  for (hare, count, checksum) in [
+    ("sum", 3518, 0xd5f45e45),
+    ("product", 1838, 0xc979bfaf),
+    ("gap", 2398, 0x604f632e),
+    ("higher", 2820, 0xdbc72380),
+    ("lower", 3290, 0xc097b52a),
+    ("last_digit", 3026, 0x5c25799d),
+    ("score", 5276, 0x07590029),
+    ("remainder", 3012, 0x0712a4fe),
+    ("multiple", 3166, 0xe261d44a),
+  ] {
+    lines = links_from(hare, pairs)
     expect (hare, lines.size, Int(crc.crc32(0, lines.join("")))) == (hare, count, checksum)
   }
 }

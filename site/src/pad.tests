@@ -13,7 +13,7 @@ test "the grid has each deal, with the number that each player would hear" {
 }
 
 test "with Lynx, each cell has her number too" {
-  tab = open_tab("/?case=sum.product.gap.hare_no_higher.1.4.2")
+  tab = open_tab("/?case=three-at-the-table")
   expect tab.texts(css(".bead.lynx")) == ["0", "1", "2", "3", "0", "1", "2", "0", "1", "0"]
   expect tab.name_of(cell("2 & 3")) == "2 & 3: sum 5, product 6, gap 1"
 }

@@ -47,7 +47,7 @@ test "the table tries on the deal that's pointed at, unless it has gone" {
 }
 
 test "Lynx has a seat, a thought, a fact and an ear, but no card" {
-  tab = open_tab("/?case=sum.product.gap.hare_no_higher.1.4.2")
+  tab = open_tab("/?case=three-at-the-table")
   expect tab.is_visible(role(:img, "Hare, Fox and Lynx at a card table"))
   expect tab.texts(css(".told b")) == ["sum", "product", "gap"]
   expect tab.texts(css(".tell"))

@@ -60,7 +60,7 @@ fn expect_twins(table_name: Str, places: (Int, Int), shared: Int) {
     }
 
     expect_alike(tabs[0], tabs[1])
-    for key in ["h", "f", "e"] {
+    for key in ["h", "l", "f", "e"] {
       for tab in tabs { tab.press(key) }
       expect words(tabs[0]) == words(tabs[1])
     }
@@ -88,11 +88,17 @@ test "two puzzles look just the same until their ears differ in a middle round" 
   expect_twins("sum.multiple.hare_lower.1.6", (3, 6), 1)
 }
 
+test "two puzzles with Lynx look just the same until her ear differs" {
+  set_time_limit(300s)
+  expect_twins("sum.product.gap.hare_no_higher.1.4", (3, 4), 1)
+}
+
 // Twins part by the final round, and agree on what goes in this one, so they'd miss these leaks.
 test "in no round does one open cell look different from the rest, apart from its numbers" {
   set_time_limit(300s)
-  for name in ["the-tell", "quick-off-the-mark", "leftovers", "the-long-silence"] {
+  for name in ["the-tell", "quick-off-the-mark", "leftovers", "the-long-silence", "lynx-knows"] {
     (tab, model) = (open_tab("/?case={name}"), model_of(name))
+    player_count = if model.ears(0).lynx is none { 2 } else { 3 }
     own = ["id", "tabindex", "aria-label", "data-deal"]
     names = attributes.words().list().filter(attribute => not own.has(attribute))
     for done in 0..model.round_count() {
@@ -100,7 +106,7 @@ test "in no round does one open cell look different from the rest, apart from it
       looks = labels(model.left(done)).map(label => markup(tab, "[data-deal='{label}']", names))
       for look in looks { expect look == looks[0] }
       expect tab.count(css(".playing-card text, .lit")) == 0
-      expect tab.texts(css(".thought .number")) == ["?", "?"]
+      expect tab.texts(css(".thought .number")) == List.filled(player_count, "?")
 
       click_cells(tab, labels(model.going(done)))
       tab.click(css(".pad .primary"))

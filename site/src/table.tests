@@ -7,29 +7,49 @@ import ./playing { cell, cells_that_are, click_cells, labels }
 import ./puzzle { Setup }
 import ./dealer
 import ./links
+import ./wording
 
 with test_tabs
 
-table in_words(hare: Bool, fox: Bool) -> Str {
-  true  | true  => "both ears twitch"
-  true  | false => "only Hare’s ear twitches"
-  false | true  => "only Fox’s ear twitches"
-  false | false => "both ears are still"
+table in_words(hare: Bool, fox: Bool, lynx: Bool?) -> Str {
+  true  | true  | none        => "both ears twitch"
+  true  | false | none        => "only Hare’s ear twitches"
+  false | true  | none        => "only Fox’s ear twitches"
+  false | false | none        => "both ears are still"
+  true  | true  | some(true)  => "all three ears twitch"
+  true  | true  | some(false) => "only Hare’s and Fox’s ears twitch"
+  true  | false | some(true)  => "only Hare’s and Lynx’s ears twitch"
+  false | true  | some(true)  => "only Fox’s and Lynx’s ears twitch"
+  true  | false | some(false) => "only Hare’s ear twitches"
+  false | true  | some(false) => "only Fox’s ear twitches"
+  false | false | some(true)  => "only Lynx’s ear twitches"
+  false | false | some(false) => "all three ears are still"
 }
 
-fn twitches_in(tab: BrowserTab, selector: Str) -> (Int, Int) {
-  (tab.count(css(selector.replace("WHO", "hare"))), tab.count(css(selector.replace("WHO", "fox"))))
+test "every mix of ears is put in words" (hare: Bool, fox: Bool, lynx: Bool?) {
+  expect wording.tells(Ears { hare, fox, lynx }) == in_words(hare, fox, lynx)
 }
+
+fn twitches_in(tab: BrowserTab, selector: Str) -> List<Int> {
+  ["hare", "fox", "lynx"].map(who => tab.count(css(selector.replace("WHO", who))))
+}
+
+fn as_counts(ears: Ears) -> List<Int> { [Int(ears.hare), Int(ears.fox), Int(ears.lynx == true)] }
 
 fn expect_scene(tab: BrowserTab, ears: Ears) {
-  counts = (Int(ears.hare), Int(ears.fox))
+  counts = as_counts(ears)
   expect twitches_in(tab, ".scene .WHO .ear.twitching") == counts
   expect twitches_in(tab, ".scene .WHO .flutter") == counts
   expect twitches_in(tab, ".seat.WHO .tell.twitching") == counts
-  expect tab.texts(css(".tell")) == [
+  var tells: List<Text> = [
     if ears.hare { "Hare’s ear twitches" } else { "Hare’s ear is still" },
     if ears.fox { "Fox’s ear twitches" } else { "Fox’s ear is still" },
   ]
+  if ears.lynx is some(twitches) {
+    tells.push(if twitches { "Lynx’s ear twitches" } else { "Lynx’s ear is still" })
+  }
+
+  expect tab.texts(css(".tell")) == tells
 }
 
 // The history has the ears of each round that has begun, and only a number for the rest.
@@ -40,8 +60,8 @@ fn expect_history(tab: BrowserTab, model: Model, rounds_done: Int) {
     expect tab.count(css("{item}[aria-current]")) == Int(at == rounds_done)
     if at <= rounds_done {
       ears = model.ears(at)
-      expect tab.name_of(css("{item} svg")) == "Round {at + 1}: {in_words(ears.hare, ears.fox)}"
-      expect twitches_in(tab, "{item} .WHO.twitching") == (Int(ears.hare), Int(ears.fox))
+      expect tab.name_of(css("{item} svg")) == "Round {at + 1}: {in_words(ears.hare, ears.fox, ears.lynx)}"
+      expect twitches_in(tab, "{item} .WHO.twitching") == as_counts(ears)
     } else {
       expect tab.count(css("{item} *")) == 0 and tab.texts(css(item)) == ["{at + 1}"]
     }
@@ -85,10 +105,12 @@ fn play_beside_the_model(name: Str, setup: Setup, truth: Deal) {
     expect cells_that_are(tab, "open") == labels(left)
     expect tab.texts(css(".bead.hare")) == left.map(deal => "{setup.briefing.hare.of(deal)}")
     expect tab.texts(css(".bead.fox")) == left.map(deal => "{setup.briefing.fox.of(deal)}")
+    expect tab.texts(css(".bead.lynx"))
+      == left.filter_map(deal => setup.briefing.lynx.map(fact => "{fact.of(deal)}"))
     expect_gone(tab, model, done)
     if done > 0 {
       expect tab.texts(css(".verdict"))
-        == ["Right! {left.size} deals are left, and now {in_words(ears.hare, ears.fox)}."]
+        == ["Right! {left.size} deals are left, and now {in_words(ears.hare, ears.fox, ears.lynx)}."]
     }
 
     expect_views(tab, model, setup.briefing.players(), done)
@@ -108,9 +130,16 @@ fn play_beside_the_model(name: Str, setup: Setup, truth: Deal) {
   tab.close()
 }
 
-test "in every round of every case, the page shows the ears and the deals that the model does" {
+test "in every round of the first twelve cases, the page shows the ears and deals that the model does" {
   set_time_limit(300s)
-  for case in cases.all {
+  for case in cases.all[..12] {
+    play_beside_the_model(case.name, case.puzzle.setup, case.puzzle.truth)
+  }
+}
+
+test "the page agrees with the model in the cases with Lynx" {
+  set_time_limit(300s)
+  for case in cases.all[12..] {
     play_beside_the_model(case.name, case.puzzle.setup, case.puzzle.truth)
   }
 }
