@@ -2,8 +2,8 @@
 import random
 import ./deals { Card, Deal, Deck, Pairing }
 import ./facts { Fact }
-import ./knowledge { Briefing }
-import ./puzzle { Puzzle, Setup, is_singled_out }
+import ./knowledge { Briefing, are_different }
+import ./puzzle { Puzzle, Setup, highest_with_lynx, is_singled_out }
 
 pub table Length | title: Str | rounds: Str        | fewest: Int | most: Int {
   short          | "Short"    | "2 rounds"         | 2           | 2
@@ -12,7 +12,11 @@ pub table Length | title: Str | rounds: Str        | fewest: Int | most: Int {
 }
 
 pub const lowest_cards: List<Card> = [1, 2, 3]
-pub const highest_cards: List<Card> = [4, 5, 6, 7, 8, 9]
+
+pub fn highest_cards(has_lynx: Bool) -> List<Card> {
+  cards: List<Card> = [4, 5, 6, 7, 8, 9]
+  cards.filter(card => not has_lynx or card <= highest_with_lynx)
+}
 
 // A surprise on a smaller grid than this would be over at a glance.
 const fewest_deals = 10
@@ -47,8 +51,13 @@ fn singled_out(briefing: Briefing, remaining: [Deal]) -> List<Deal> {
 }
 
 // A random puzzle of this length that `is_wanted`. It's none only if there's no such puzzle.
-pub fn surprise(length: Length, seed: Int, is_wanted: fn(Puzzle) -> Bool) -> Puzzle? {
-  var rng = random.new(seed), candidates = setups()
+pub fn surprise(
+  length: Length,
+  has_lynx: Bool,
+  seed: Int,
+  is_wanted: fn(Puzzle) -> Bool,
+) -> Puzzle? {
+  var rng = random.new(seed), candidates = setups(has_lynx)
   rng.shuffle(edit candidates)
   for setup in candidates {
     fitting = puzzles(setup)
@@ -59,12 +68,20 @@ pub fn surprise(length: Length, seed: Int, is_wanted: fn(Puzzle) -> Bool) -> Puz
   none
 }
 
-fn setups() -> List<Setup> {
-  var found = List<Setup>()
-  for deck in decks() {
-    for hare in Fact.all {
-      for fox in Fact.all {
-        if hare != fox { found.push(Setup { deck, briefing: Briefing { hare, fox } }) }
+fn setups(has_lynx: Bool) -> List<Setup> {
+  choices = briefings(has_lynx)
+  decks(has_lynx)
+    .filter(deck => deck.deals().size >= fewest_deals)
+    .flat_map(deck => choices.map(briefing => Setup { deck, briefing }))
+}
+
+fn briefings(has_lynx: Bool) -> List<Briefing> {
+  lynx_facts: List<Fact?> = if has_lynx { Fact.all.map(fact => some(fact)) } else { [none] }
+  var found = List<Briefing>()
+  for hare in Fact.all {
+    for fox in Fact.all {
+      for lynx in lynx_facts {
+        if are_different(hare, fox, lynx) { found.push(Briefing { hare, fox, lynx }) }
       }
     }
   }
@@ -72,13 +89,13 @@ fn setups() -> List<Setup> {
   found
 }
 
-fn decks() -> List<Deck> {
+fn decks(has_lynx: Bool) -> List<Deck> {
   var found = List<Deck>()
   for lowest in lowest_cards {
-    for highest in highest_cards {
+    for highest in highest_cards(has_lynx) {
       for pairing in Pairing.all { found.push(Deck { lowest, highest, pairing }) }
     }
   }
 
-  found.filter(deck => deck.deals().size >= fewest_deals)
+  found
 }

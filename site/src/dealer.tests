@@ -35,17 +35,29 @@ test "a table with Lynx lists only the deals in which all three ears count" {
 }
 
 test "a surprise has the length that was asked for, and isn't one that's unwanted" {
+  has_lynx = each(false, true)
   for seed in 0..5 {
     for (length, fewest, most) in [
       (Length.short, 2, 2),
       (Length.medium, 3, 4),
-      (Length.long, 5, 9),
+      (Length.long, 5, if has_lynx { 11 } else { 9 }),
     ] {
-      first = surprise(length, seed, _ => true) else panic("there's no puzzle")
-      second = surprise(length, seed, puzzle => puzzle != first) else panic("there's only one")
+      first = surprise(length, has_lynx, seed, _ => true) else panic("there's no puzzle")
+      second =
+        surprise(length, has_lynx, seed, puzzle => puzzle != first) else panic("there's only one")
       expect fewest <= first.rounds.size <= most
         and fewest <= second.rounds.size <= most
         and second != first
+      for puzzle in [first, second] {
+        expect puzzle.setup.briefing.seats(:lynx) == has_lynx
+          and puzzle.setup.deck.deals().size >= 10
+      }
     }
   }
+}
+
+test "the tables that New deal offers with Lynx hide 25,140 puzzles" {
+  set_time_limit(180s)
+  tables = decks(true).flat_map(deck => briefings(true).map(briefing => Setup { deck, briefing }))
+  expect tables.size == 24192 and tables.sum(setup => puzzles(setup).size) == 25140
 }

@@ -12,14 +12,25 @@ small { color: var(--mist); font-size: 0.78rem; }
 
 .choices { display: grid; grid-template-columns: repeat(4, minmax(0, 1fr)); align-items: start; gap: 0.7rem; }
 label { grid-column: span 2; margin: 0; }
-label:not(.rule, :has(small)) { grid-column: span 1; }
+label:not(.rule, .joins, :has(small)) { grid-column: span 1; }
 select { width: 100%; }
+
+.joins { grid-column: auto; justify-self: start; color: var(--lynx-glow); font-weight: 600; }
 
 ul { display: flex; flex-wrap: wrap; align-content: start; gap: 0.5rem; min-height: 3.6rem; margin: 0; padding: 0; list-style: none; }
 li { margin: 0; }
 a { display: grid; justify-items: center; gap: 0.2rem; padding: 0.45rem 0.8rem; text-decoration: none; }
 
 @media (max-width: 36rem) {
-  label:not(.rule, :has(small)) { grid-column: span 2; }
+  label:not(.rule, .joins, :has(small)) { grid-column: span 2; }
   .rule { grid-column: span 4; }
+  .three label:nth-child(3) { grid-column: span 4; }
+}
+
+/* The three facts share a row. */
+@media (min-width: 36.01rem) {
+  .choices.three { grid-template-columns: repeat(12, minmax(0, 1fr)); }
+  .three label:has(small) { grid-column: span 4; }
+  .three label:not(.rule, :has(small)) { grid-column: span 3; }
+  .three .rule { grid-column: span 6; }
 }

@@ -4,26 +4,38 @@ import ./cases
 import ./dealer { Length }
 import ./deals { Card, Deck, Pairing }
 import ./facts { Fact }
-import ./knowledge { Briefing }
+import ./knowledge { Briefing, are_different }
 import ./links
 import ./progress
-import ./puzzle { Puzzle, Setup }
+import ./puzzle { Puzzle, Setup, highest_with_lynx }
 import ./stars { Stars }
 
 // These outlast the dialog, so that someone can come back for a table's next puzzle.
+var has_lynx = false
 var hare_fact = Fact.gap
 var fox_fact = Fact.product
+var lynx_fact = Fact.sum
 var lowest: Card = 1
 var highest: Card = 8
 var pairing = Pairing.hare_lower
 
 pub view NewDeal(current: Str, on.pick) {
   var notice = ""
+  live lynx: Fact? = if @has_lynx { @lynx_fact } else { none }
+
+  fn seat_lynx(is_seated: Bool) {
+    @has_lynx = is_seated
+    if is_seated { @highest = min(@highest, highest_with_lynx) }
+
+    // That was about the other kind of table.
+    @notice = ""
+  }
 
   fn deal(length: Length) {
     seed = Random.below(1 << 30)
-    puzzle = dealer.surprise(length, seed, puzzle => is_fresh(puzzle, current)) else {
-      @notice = "There are no new {length.name} puzzles left to deal you. Well done!"
+    puzzle = dealer.surprise(length, @has_lynx, seed, puzzle => is_fresh(puzzle, current)) else {
+      kind = if @has_lynx { "puzzles with Lynx" } else { "puzzles" }
+      @notice = "There are no new {length.name} {kind} left to deal you. Well done!"
       return
     }
 
@@ -32,6 +44,10 @@ pub view NewDeal(current: Str, on.pick) {
   }
 
   <div class="new-deal">
+    <label class="joins">
+      <input type="checkbox" role="switch" checked={@has_lynx} on.change={seat_lynx(checked)}/>
+      "Lynx joins the table"
+    </label>
     <h3>"Take a chance"</h3>
     <div class="lengths">
       for length in Length.all {
@@ -43,14 +59,18 @@ pub view NewDeal(current: Str, on.pick) {
     <p role="status">{@notice}</p>
     <h3>"Or set the table yourself"</h3>
     <Choices/>
-    if @hare_fact == @fox_fact {
+    if not are_different(@hare_fact, @fox_fact, @lynx) {
       <p class="found">
-        "Tell them different facts, or neither has anything to learn from the other."
+        if @has_lynx {
+          "Two of these facts match. Tell all three players different facts."
+        } else {
+          "Tell them different facts, or neither has anything to learn from the other."
+        }
       </p>
     } else {
       deck = Deck { lowest: @lowest, highest: @highest, pairing: @pairing }
       <Found
-        setup={Setup { deck, briefing: Briefing { hare: @hare_fact, fox: @fox_fact } }}
+        setup={Setup { deck, briefing: Briefing { hare: @hare_fact, fox: @fox_fact, lynx: @lynx } }}
         on.pick={on.pick()}
       />
     }
@@ -64,11 +84,14 @@ fn is_fresh(puzzle: Puzzle, current: Str) -> Bool {
 }
 
 view Choices() {
-  <div class="choices">
+  <div class="choices" class.three={@has_lynx}>
     <FactChoice label="Hare is told the" fact={edit @hare_fact}/>
     <FactChoice label="Fox is told the" fact={edit @fox_fact}/>
+    if @has_lynx {
+      <FactChoice label="Lynx is told the" fact={edit @lynx_fact}/>
+    }
     <CardChoice label="Lowest card" cards={dealer.lowest_cards} card={edit @lowest}/>
-    <CardChoice label="Highest card" cards={dealer.highest_cards} card={edit @highest}/>
+    <CardChoice label="Highest card" cards={dealer.highest_cards(@has_lynx)} card={edit @highest}/>
     <label class="rule">
       "House rule"
       <select value={edit @pairing}>
@@ -103,7 +126,9 @@ view Found(setup: Setup, on.pick) {
   live puzzles = dealer.puzzles(setup)
 
   <p class="found" role="status">
-    if @puzzles.is_empty() {
+    if @puzzles.is_empty() and setup.briefing.seats(:lynx) {
+      "At this table, no deal is singled out with all three ears counting. Try another deck or rule."
+    } else if @puzzles.is_empty() {
       "At this table, the ears would never leave you with just one deal. Try another deck or rule."
     } else {
       "This table hides {@puzzles.size.with_noun("puzzle", "puzzles")}."

@@ -3,6 +3,10 @@ import ./playing { cells_that_are, play_to_the_end }
 
 with test_tabs
 
+const lynx_switch = "Lynx joins the table"
+
+fn choice(number: Int) -> Text { css(".choices label:nth-child({number}) select") }
+
 test "a chance deal has the length that was asked for, and its address brings it back" {
   tab = open_tab("/")
   tab.click("New deal")
@@ -48,7 +52,7 @@ test "a table that can't work says why" {
 test "a chance deal is never one that has been begun, and the page says when none is left" {
   set_time_limit(180s)
   var records = List<Text>()
-  _ = dealer.surprise(:long, 0, puzzle => {
+  _ = dealer.surprise(:long, false, 0, puzzle => {
     records.push(`"` + links.name_of(puzzle) + `": {}`)
     false
   })
@@ -59,4 +63,71 @@ test "a chance deal is never one that has been begun, and the page says when non
   tab.click("New deal")
   tab.click("Long 5 rounds or more")
   expect tab.is_visible("There are no new long puzzles left to deal you. Well done!")
+
+  // There are still some with Lynx.
+  tab.click(lynx_switch)
+  expect not tab.has_text(role(:dialog), "Well done!")
+  tab.click("Long 5 rounds or more")
+  expect tab.is_visible("A fresh deal")
+}
+
+test "the switch starts off, and decides whether a chance deal has Lynx" {
+  tab = open_tab("/")
+  tab.click("New deal")
+  expect not tab.is_checked(lynx_switch) and tab.count(css(".choices select")) == 5
+  tab.click(lynx_switch)
+  tab.click("Long 5 rounds or more")
+  expect tab.is_visible("A fresh deal") and tab.count(css(".seat")) == 3
+  expect tab.count(css(".rounds li")) >= 5
+
+  tab.click("New deal")
+  tab.click(lynx_switch)
+  tab.click("Short 2 rounds")
+  expect tab.count(css(".seat")) == 2 and tab.count(css(".rounds li")) == 2
+}
+
+test "switching Lynx on gives her the sum, and brings the highest card down to 7" {
+  tab = open_tab("/")
+  tab.click("New deal")
+  tab.click(lynx_switch)
+  expect List.filled_by(6, at => tab.value(choice(at + 1)))
+    == ["gap", "product", "sum", "1", "7", "hare_lower"]
+  expect tab.texts(css(".choices label:nth-child(5) option")) == ["4", "5", "6", "7"]
+  expect tab.is_visible("This table hides 6 puzzles.")
+  expect tab.texts(css("dialog li a > span:first-child"))
+    == [2, 2, 2, 2, 2, 3].map(count => "{count} rounds")
+  expect tab.attribute(css("dialog li:last-child a"), "href")
+    == "?case=gap.product.sum.hare_lower.1.7.6"
+
+  for (before, after) in [("9", "7"), ("5", "5")] {
+    tab.click(lynx_switch)
+    tab.type("Highest card", before)
+    tab.click(lynx_switch)
+    expect tab.value("Highest card") == after
+  }
+}
+
+test "a table with Lynx that can't work says why, and lists nothing" {
+  tab = open_tab("/")
+  tab.click("New deal")
+  tab.click(lynx_switch)
+  for facts in [["gap", "gap", "sum"], ["gap", "sum", "sum"], ["sum", "product", "sum"]] {
+    for at, fact in facts { tab.type(choice(at + 1), fact) }
+    expect tab.has_text(css("dialog .found"), "Two of these facts match")
+    expect tab.count(css("dialog a")) == 0
+  }
+
+  // Her fact doesn't matter while she's away.
+  tab.click(lynx_switch)
+  expect not tab.has_text(css("dialog .found"), "different facts")
+  tab.click(lynx_switch)
+
+  // The ears do single out 2 & 2 and 3 & 3 here.
+  tab.type(choice(3), "gap")
+  tab.type("Highest card", "4")
+  tab.type("House rule", "Any two cards, even a pair")
+  expect tab.texts(css("dialog .found")) == [
+    "At this table, no deal is singled out with all three ears counting. Try another deck or rule.",
+  ]
+  expect tab.count(css("dialog a")) == 0
 }

@@ -83,3 +83,13 @@ test "the longest history fits" {
   rounds = List.filled_by(11, at => ".rounds li:nth-child({at + 1})")
   expect_room_for(tab, rounds, css(".pad"))
 }
+
+test "New deal keeps its full width, with Lynx or without" {
+  tab = open_phone("three-at-the-table")
+  tab.click("New deal")
+  for _ in [true, false] {
+    tab.click("Lynx joins the table")
+    expect tab.bounding_box(css(".choices")).width == tab.bounding_box(css(".new-deal")).width
+    expect not tab.overflows_horizontally(css("dialog, dialog label"))
+  }
+}

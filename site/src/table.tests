@@ -60,7 +60,8 @@ fn expect_history(tab: BrowserTab, model: Model, rounds_done: Int) {
     expect tab.count(css("{item}[aria-current]")) == Int(at == rounds_done)
     if at <= rounds_done {
       ears = model.ears(at)
-      expect tab.name_of(css("{item} svg")) == "Round {at + 1}: {in_words(ears.hare, ears.fox, ears.lynx)}"
+      expect tab.name_of(css("{item} svg"))
+        == "Round {at + 1}: {in_words(ears.hare, ears.fox, ears.lynx)}"
       expect twitches_in(tab, "{item} .WHO.twitching") == as_counts(ears)
     } else {
       expect tab.count(css("{item} *")) == 0 and tab.texts(css(item)) == ["{at + 1}"]
@@ -109,8 +110,9 @@ fn play_beside_the_model(name: Str, setup: Setup, truth: Deal) {
       == left.filter_map(deal => setup.briefing.lynx.map(fact => "{fact.of(deal)}"))
     expect_gone(tab, model, done)
     if done > 0 {
-      expect tab.texts(css(".verdict"))
-        == ["Right! {left.size} deals are left, and now {in_words(ears.hare, ears.fox, ears.lynx)}."]
+      expect tab.texts(css(".verdict")) == [
+        "Right! {left.size} deals are left, and now {in_words(ears.hare, ears.fox, ears.lynx)}.",
+      ]
     }
 
     expect_views(tab, model, setup.briefing.players(), done)
@@ -148,8 +150,16 @@ test "the page agrees with the model on dealt puzzles too" {
   set_time_limit(300s)
   for length in dealer.Length.all {
     for seed in 0..3 {
-      puzzle = dealer.surprise(length, seed, _ => true) else panic("there's no puzzle")
+      puzzle = dealer.surprise(length, false, seed, _ => true) else panic("there's no puzzle")
       play_beside_the_model(links.name_of(puzzle), puzzle.setup, puzzle.truth)
     }
+  }
+}
+
+test "the page agrees with the model on dealt puzzles with Lynx" {
+  set_time_limit(300s)
+  for length in dealer.Length.all {
+    puzzle = dealer.surprise(length, true, 0, _ => true) else panic("there's no puzzle")
+    play_beside_the_model(links.name_of(puzzle), puzzle.setup, puzzle.truth)
   }
 }

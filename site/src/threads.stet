@@ -22,7 +22,12 @@ pub fn hue_of(number: Int) -> Int { number * 137 % 360 }
 
 // `corner` is the deal in the top left cell.
 pub view Threads(game: game, corner: Deal, rows: Int, columns: Int) {
-  <svg class="threads" class.three={game.has_lynx} viewBox="0 0 {columns} {rows}" aria-hidden="true">
+  <svg
+    class="threads"
+    class.three={game.has_lynx}
+    viewBox="0 0 {columns} {rows}"
+    aria-hidden="true"
+  >
     if game.lens is some(player) {
       for pile in hints.piles(game.briefing.fact(player), game.attempt.standing())
           if not pile.is_lone() {
