@@ -4,3 +4,4 @@ p { margin: 0 0 0.9rem; color: var(--mist); line-height: 1.5; }
 b { color: var(--cream); }
 .hare { color: var(--hare-glow); }
 .fox { color: var(--fox-glow); }
+.lynx { color: var(--lynx-glow); }
