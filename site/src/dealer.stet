@@ -2,7 +2,7 @@
 import random
 import ./deals { Card, Deal, Deck, Pairing }
 import ./facts { Fact }
-import ./knowledge { Briefing, are_different }
+import ./knowledge { Briefing, Ears, are_different }
 import ./puzzle { Puzzle, Setup, highest_with_lynx, is_singled_out }
 
 pub table Length | title: Str | rounds: Str        | fewest: Int | most: Int {
@@ -41,8 +41,11 @@ fn singled_out(briefing: Briefing, remaining: [Deal]) -> List<Deal> {
 
   if remaining.size <= 1 { return remaining }
 
-  var found = List<Deal>()
-  for seen in Set.of(remaining.map(deal => briefing.ears(deal, remaining))) {
+  var found = List<Deal>(), followed = List<Ears>()
+  for deal in remaining {
+    seen = briefing.ears(deal, remaining)
+    if followed.has(seen) { continue }
+    followed.push(seen)
     after = briefing.survivors(remaining, seen)
     if after.size < remaining.size { found += singled_out(briefing, after) }
   }
@@ -50,22 +53,40 @@ fn singled_out(briefing: Briefing, remaining: [Deal]) -> List<Deal> {
   found
 }
 
-// A random puzzle of this length that `is_wanted`. It's none only if there's no such puzzle.
+// A random puzzle of this length that `is_wanted`, which is also given its position in its table's
+// list. It's none only if there's no such puzzle.
 pub fn surprise(
   length: Length,
   has_lynx: Bool,
   seed: Int,
-  is_wanted: fn(Puzzle) -> Bool,
+  is_wanted: fn(Puzzle, Int) -> Bool,
 ) -> Puzzle? {
   var rng = random.new(seed), candidates = setups(has_lynx)
   rng.shuffle(edit candidates)
+
+  // Who hears which fact makes no difference to a table's lengths, so once one seating has turned
+  // out to have none of this length, the others are passed over.
+  var barren = Set<(Deck, List<Int>)>()
   for setup in candidates {
-    fitting = puzzles(setup)
-      .filter(puzzle => length.fewest <= puzzle.round_count() <= length.most and is_wanted(puzzle))
+    kind = (setup.deck, facts_told(setup.briefing))
+    if barren.has(kind) { continue }
+
+    var fitting = List<Puzzle>(), is_barren = true
+    for at, puzzle in puzzles(setup) {
+      if not (length.fewest <= puzzle.round_count() <= length.most) { continue }
+      is_barren = false
+      if is_wanted(puzzle, at) { fitting.push(puzzle) }
+    }
+
     if rng.choice(fitting) is some(puzzle) { return puzzle }
+    if is_barren { barren.add(kind) }
   }
 
   none
+}
+
+fn facts_told(briefing: Briefing) -> List<Int> {
+  briefing.players().map(player => Int(briefing.fact(player))).sorted()
 }
 
 fn setups(has_lynx: Bool) -> List<Setup> {

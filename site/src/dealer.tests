@@ -42,9 +42,9 @@ test "a surprise has the length that was asked for, and isn't one that's unwante
       (Length.medium, 3, 4),
       (Length.long, 5, if has_lynx { 11 } else { 9 }),
     ] {
-      first = surprise(length, has_lynx, seed, _ => true) else panic("there's no puzzle")
-      second =
-        surprise(length, has_lynx, seed, puzzle => puzzle != first) else panic("there's only one")
+      first = surprise(length, has_lynx, seed, (_, _) => true) else panic("there's no puzzle")
+      second = surprise(length, has_lynx, seed, (puzzle, _) => puzzle != first)
+        else panic("there's only one")
       expect fewest <= first.rounds.size <= most
         and fewest <= second.rounds.size <= most
         and second != first
@@ -60,4 +60,20 @@ test "the tables that New deal offers with Lynx hide 25,140 puzzles" {
   set_time_limit(180s)
   tables = decks(true).flat_map(deck => briefings(true).map(briefing => Setup { deck, briefing }))
   expect tables.size == 24192 and tables.sum(setup => puzzles(setup).size) == 25140
+}
+
+// These counts come from a separate program, which passes over no table.
+test "a surprise can be any puzzle of its length" {
+  set_time_limit(180s)
+  for (has_lynx, counts) in [(false, [1772, 876, 86]), (true, [10950, 8982, 2628])] {
+    for at, length in Length.all {
+      var offered = 0
+      _ = surprise(length, has_lynx, at, (_, _) => {
+        offered += 1
+        false
+      })
+
+      expect offered == counts[at]
+    }
+  }
 }

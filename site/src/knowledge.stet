@@ -76,10 +76,25 @@ pub fn Briefing.ears(self, deal: Deal, remaining: [Deal]) -> Ears {
   claim (result.lynx is not none) == @seats(:lynx)
 
   Ears {
-    hare: lookalikes(@hare, deal, remaining).size == 1,
-    fox: lookalikes(@fox, deal, remaining).size == 1,
-    lynx: @lynx.map(fact => lookalikes(fact, deal, remaining).size == 1),
+    hare: is_certain(@hare, deal, remaining),
+    fox: is_certain(@fox, deal, remaining),
+    lynx: @lynx.map(fact => is_certain(fact, deal, remaining)),
   }
+}
+
+// The dealer spends most of its time here, so this stops counting the lookalikes at two.
+fn is_certain(fact: Fact, deal: Deal, remaining: [Deal]) -> Bool {
+  claim result == (remaining.count(other => fact.of(other) == fact.of(deal)) == 1)
+
+  heard = fact.of(deal)
+  var is_found = false
+  for other in remaining {
+    if fact.of(other) != heard { continue }
+    if is_found { return false }
+    is_found = true
+  }
+
+  is_found
 }
 
 // The deals that are still possible once the ears have been `seen`. This isn't given the true deal,

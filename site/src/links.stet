@@ -9,11 +9,16 @@ import ./knowledge { Briefing, are_different }
 import ./puzzle { Puzzle, Setup, can_be_played }
 import ./wording
 
-// A dealt puzzle may happen to be one of the cases, and then it goes by that case's name.
 pub fn name_of(puzzle: Puzzle) -> Text {
+  at = dealer.puzzles(puzzle.setup).find(puzzle) else panic("the dealer missed a puzzle")
+  name_at(puzzle, at)
+}
+
+// `at` is the puzzle's position in the dealer's list. A dealt puzzle may happen to be one of the
+// cases, and then it goes by that case's name.
+pub fn name_at(puzzle: Puzzle, at: Int) -> Text {
   if cases.all.first_where(case => case.puzzle == puzzle) is some(case) { return case.name }
   Setup { deck, briefing } = puzzle.setup
-  at = dealer.puzzles(puzzle.setup).find(puzzle) else panic("the dealer missed a puzzle")
   fact_names = briefing.players().map(player => briefing.fact(player).name).join(".")
   "{fact_names}.{deck.pairing.name}.{deck.lowest}.{deck.highest}.{at + 1}"
 }

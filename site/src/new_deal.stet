@@ -7,7 +7,7 @@ import ./facts { Fact }
 import ./knowledge { Briefing, are_different }
 import ./links
 import ./progress
-import ./puzzle { Puzzle, Setup, highest_with_lynx }
+import ./puzzle { Setup, highest_with_lynx }
 import ./stars { Stars }
 
 // These outlast the dialog, so that someone can come back for a table's next puzzle.
@@ -33,7 +33,12 @@ pub view NewDeal(current: Str, on.pick) {
 
   fn deal(length: Length) {
     seed = Random.below(1 << 30)
-    puzzle = dealer.surprise(length, @has_lynx, seed, puzzle => is_fresh(puzzle, current)) else {
+    puzzle = dealer.surprise(
+      length,
+      @has_lynx,
+      seed,
+      (found, at) => is_fresh(links.name_at(found, at), current),
+    ) else {
       kind = if @has_lynx { "puzzles with Lynx" } else { "puzzles" }
       @notice = "There are no new {length.name} {kind} left to deal you. Well done!"
       return
@@ -78,8 +83,7 @@ pub view NewDeal(current: Str, on.pick) {
 }
 
 // A surprise is never one of the cases, nor a puzzle that has been begun.
-fn is_fresh(puzzle: Puzzle, current: Str) -> Bool {
-  name = links.name_of(puzzle)
+fn is_fresh(name: Str, current: Str) -> Bool {
   name != current and cases.position_of(name) is none and not progress.has_begun(name)
 }
 

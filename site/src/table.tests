@@ -150,7 +150,7 @@ test "the page agrees with the model on dealt puzzles too" {
   set_time_limit(300s)
   for length in dealer.Length.all {
     for seed in 0..3 {
-      puzzle = dealer.surprise(length, false, seed, _ => true) else panic("there's no puzzle")
+      puzzle = dealer.surprise(length, false, seed, (_, _) => true) else panic("there's no puzzle")
       play_beside_the_model(links.name_of(puzzle), puzzle.setup, puzzle.truth)
     }
   }
@@ -159,7 +159,7 @@ test "the page agrees with the model on dealt puzzles too" {
 test "the page agrees with the model on dealt puzzles with Lynx" {
   set_time_limit(300s)
   for length in dealer.Length.all {
-    puzzle = dealer.surprise(length, true, 0, _ => true) else panic("there's no puzzle")
+    puzzle = dealer.surprise(length, true, 0, (_, _) => true) else panic("there's no puzzle")
     play_beside_the_model(links.name_of(puzzle), puzzle.setup, puzzle.truth)
   }
 }
