@@ -42,7 +42,15 @@ fn singled_out(briefing: Briefing, remaining: [Deal]) -> List<Deal> {
   if remaining.size <= 1 { return remaining }
 
   var found = List<Deal>(), followed = List<Ears>()
-  for deal in remaining {
+  for at, deal in remaining {
+    invariant every done in remaining[..at] { followed.has(briefing.ears(done, remaining)) }
+    invariant every other in remaining {
+      if followed.has(briefing.ears(other, remaining))
+          and is_singled_out(briefing, other, remaining) {
+        found.has(other)
+      }
+    }
+
     seen = briefing.ears(deal, remaining)
     if followed.has(seen) { continue }
     followed.push(seen)

@@ -88,7 +88,9 @@ fn is_certain(fact: Fact, deal: Deal, remaining: [Deal]) -> Bool {
 
   heard = fact.of(deal)
   var is_found = false
-  for other in remaining {
+  for at, other in remaining {
+    invariant remaining[..at].count(earlier => fact.of(earlier) == heard) == Int(is_found)
+
     if fact.of(other) != heard { continue }
     if is_found { return false }
     is_found = true

@@ -38,9 +38,7 @@ pub type Puzzle { pub readonly setup: Setup, truth: Deal, rounds: List<Round> }
   claim every round in @rounds { round.after.size < round.before.size }
   // With Lynx at the table, every ear counts in some round.
   claim if @setup.briefing.seats(:lynx) {
-    every player: Player {
-      any round in @rounds { @setup.briefing.ear_counts(player, round.before, round.ears) }
-    }
+    every player: Player { has_counted(@setup.briefing, player, @rounds) }
   }
 
 pub fn Puzzle.truth(self) -> Deal { @truth }
@@ -87,6 +85,12 @@ pub fn Puzzle.play_out(setup: Setup, truth: Deal) -> Puzzle? {
     invariant remaining.has(truth) and are_distinct(remaining)
     invariant is_singled_out(setup.briefing, truth, setup.deck.deals())
       == is_singled_out(setup.briefing, truth, remaining)
+    invariant every player: Player {
+      will_count(setup.briefing, player, truth, setup.deck.deals())
+        == (has_counted(setup.briefing, player, rounds)
+          or will_count(setup.briefing, player, truth, remaining))
+    }
+
     invariant remaining
       == (if rounds.is_empty() { setup.deck.deals() } else { rounds[rounds.size - 1].after })
     invariant rounds.is_empty() or rounds[0].before == setup.deck.deals()
@@ -112,7 +116,13 @@ pub fn Puzzle.play_out(setup: Setup, truth: Deal) -> Puzzle? {
   Puzzle { setup, truth, rounds }
 }
 
+pub spec fn has_counted(briefing: Briefing, player: Player, rounds: [Round]) -> Bool {
+  any round in rounds { briefing.ear_counts(player, round.before, round.ears) }
+}
+
 fn do_all_count(briefing: Briefing, rounds: [Round]) -> Bool {
+  claim result == every player: Player { has_counted(briefing, player, rounds) }
+
   counted = rounds.flat_map(round => briefing.counting(round.before, round.ears))
   Player.all.all(player => counted.has(player))
 }
