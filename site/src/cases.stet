@@ -100,8 +100,8 @@ pub const all: List<Case> = [
   Case {
     name: "lynx-knows",
     title: "Lynx knows",
-    lesson: "A twitch says that someone is certain, but not of what. Try each deal against Hare’s "
-      + "ear and Fox’s, as well as hers.",
+    lesson: "When Lynx’s ear twitches she’s certain, but you aren’t told of what. Try each deal "
+      + "against Hare’s ear and Fox’s, as well as hers.",
     puzzle: dealt(:lower, :sum, :hare_no_higher, (1, 6), (3, 3), lynx: :product),
   },
   Case {

@@ -3,7 +3,7 @@ import json { Json }
 
 pub type Card = Int where 1 <= it <= 9
 
-// The card in front of each player. Both are face down, so neither player sees either.
+// The card in front of Hare, and the one in front of Fox. They're face down, so nobody sees them.
 pub data Deal { hare: Card, fox: Card }
 pub Deal is Json
 
