@@ -54,6 +54,8 @@ The first three are the brief's. Where it was silent, these were also decided:
   counts the table's puzzles by rounds, then Hare's card, then Fox's.
 - An explanation names the first of Hare, Fox and Lynx whose ear disagrees with a deal, and goes
   through every player to bring one back.
+- Lynx sits between Hare and Fox, and so do her ear in the history and her number in a cell. On a
+  phone, a small grid with her leaves out the facts' names, to keep the three numbers clear.
 - Your place and your best stars in each puzzle are kept in the browser. Two tabs on one puzzle show
   the same game. If a tab has missed a save, its next move is dropped, and it catches up. A
   browser that's killed may lose the last minute of saves.
@@ -62,13 +64,13 @@ The first three are the brief's. Where it was silent, these were also decided:
 
 ## What's proved
 
-These hold for every deck, pair of facts and deal. They're about the values that the page is given.
-No proof covers what a view draws, or which rule a button calls.
+These hold for every deck, choice of facts and deal, with Lynx or without. They're about the values
+that the page is given. No proof covers what a view draws, or which rule a button calls.
 
 - Rules 1 to 3 hold for every puzzle that can be made. A puzzle starts with each of its deck's
   deals once, and each round keeps just those that would have caused the ears that were seen.
-- A deal makes a puzzle exactly when the ears single it out, and the dealer's list for a table has
-  every such deal.
+- A deal makes a puzzle exactly when the ears single it out and, if Lynx is there, all three count.
+  The dealer's list for a table has every such deal, and no other. That's rule 6.
 - A player who twitches can't be wrong, and one who is still has another deal that fits.
 - The true deal is never ruled out, and every round rules something out.
 - The deals in play are just those that the finished rounds have left, and the current ears are what
@@ -84,7 +86,8 @@ No proof covers what a view draws, or which rule a button calls.
 - A wrong check is a slip, and a blank one isn't. The number of stars follows from whether the puzzle
   is solved, and whether a slip or a hint was noted.
 - The deal that a hint says to cross out really conflicts with the ear that it names, and is never
-  the true deal. One that it says to bring back really fits both ears.
+  the true deal. That ear is the first to conflict, and its owner is at the table. A deal that a hint
+  says to bring back really fits every ear.
 - The lookalikes that an explanation is given are just the other deals in play with that number, once
   each. There are none exactly when that ear would twitch.
 - Each of a hint's piles has just the deals that give its number, and no deal is left out. None is
@@ -110,19 +113,26 @@ from working the answer out for itself, as the solver can.
 
 - A saved record has to be readable, with its cards and stars in range, or that one puzzle starts
   afresh. If the saved text isn't a set of records at all, they all do. Neither is announced.
+- A table's facts have to differ, and with Lynx its cards stop at 7. A link that breaks either rule
+  is no such case. Asking for Lynx's fact at a table without her panics.
 - Naming a puzzle panics if the dealer doesn't list it, and a case with no solution stops the build.
 
 ## What's only tested
 
 - The arithmetic of each fact, and which deals each house rule allows. The proofs take these as given.
-- That links and saved stars keep their meaning. Each of the 11,024 puzzles that a link can name is
-  pinned by a checksum from a separate program, along with the name that its stars are saved under.
-- That a chance deal has the right length and is new.
-- What the page shows in each round. All twelve cases and nine dealt puzzles are played through, and
-  the ears, the history, the grid and each player's view are compared with a separate model of the
-  players.
-- That the page gives nothing away. For two pairs of puzzles, the text and a list of attributes have
-  to match until the ears differ. In each round of four cases, no open cell may stand out.
+- That links and saved stars keep their meaning. Each puzzle that a link can name, 11,024 without
+  Lynx and 28,344 with her, is pinned by a checksum from a separate program, along with the name that
+  its stars are saved under. That covers the order of a table's list.
+- That a chance deal has the right length and players, is new, and can be any such puzzle. Its speed
+  was only measured by hand, in Chromium: about 40 ms with Lynx, and 0.8 s to find that no long one
+  is left.
+- What the page shows in each round. All fifteen cases and twelve dealt puzzles are played through,
+  and the ears, the history, the grid and each player's view are compared with a separate model of
+  the players.
+- That the page gives nothing away. For three pairs of puzzles, the text and a list of attributes
+  have to match until the ears differ. In each round of five cases, no open cell may stand out. One
+  pair and one case have Lynx.
+- That the largest grid and the longest history with Lynx fit a phone that's 360 pixels wide.
 - Undo, saving, and that each kind of hint costs a star. Generated mixes of moves and reloads are
   compared with a model, on the first case, in one tab and in two.
 - That a damaged record leaves the others alone, on generated JSON.
