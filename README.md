@@ -31,6 +31,8 @@ It's written in Stet, whose pages are experimental. It has only been tried in Ch
 - Twelve **Cases** lead up to the classic riddle of the sum and the product, and three more bring in
   Lynx. **New deal** finds others, with or without her, at random or from facts and a deck that you
   choose. The address of one is a link to it.
+- In both lists, a puzzle's tile has your stars, the ears so far and a line on how it stands. The one
+  that's on the screen is marked, and New deal's are numbered as their links are.
 
 ## The rules that it keeps
 
@@ -41,6 +43,8 @@ It's written in Stet, whose pages are experimental. It has only been tried in Ch
 5. A link that names a puzzle always leads to that one, and saved stars stay with theirs.
 6. In every puzzle with Lynx all three ears count, and a table lists every such puzzle. An ear counts
    if, in some round, a deal in play disagrees with that ear and with neither of the others.
+7. A tile agrees with the puzzle that it opens.
+8. Looking at a list changes nothing that's saved, and costs no star.
 
 The first three are the brief's. Where it was silent, these were also decided:
 
@@ -56,6 +60,14 @@ The first three are the brief's. Where it was silent, these were also decided:
   through every player to bring one back.
 - Lynx sits between Hare and Fox, and so do her ear in the history and her number in a cell. On a
   phone, a small grid with her leaves out the facts' names, to keep the three numbers clear.
+- Rule 4 holds for tiles too. A tile has the ears of the rounds that have begun, as the pad's history
+  does, and only a number for each later one. So an untouched puzzle shows just its first round.
+- A solved puzzle's tile names its deal. Otherwise it gives the round if there's a cross, a finished
+  round, a slip or a hint, and has no line if there's none. After **Play again** the puzzle is
+  untouched once more, so its tile keeps its stars, and hides the deal and the later ears.
+- Tiles outlast a reload, but the table that's set in New deal doesn't, since choosing one saves
+  nothing.
+- A thread passes behind every number on the grid.
 - Your place and your best stars in each puzzle are kept in the browser. Two tabs on one puzzle show
   the same game. If a tab has missed a save, its next move is dropped, and it catches up. A
   browser that's killed may lose the last minute of saves.
