@@ -50,6 +50,26 @@ test "with Lynx there's a third thread, and each runs through its own player's n
   expect tab.texts(css(".alike.lynx")) == ["0", "0", "0", "0"]
 }
 
+// A page test can't read pixels. grid.tests checks that a patch has a color, and is over the
+// threads.
+test "the threads join their lookalikes, and each number that they pass is on a patch" {
+  tab = open_tab("/?case=score.product.gap.anything.1.7.4")
+  tab.hover(cell("4 & 3"))
+  expect knots(tab, ".hare") == ["6.26,1.20", "4.26,2.20", "2.26,3.20", "0.26,4.20"]
+  expect knots(tab, ".fox") == ["5.74,1.80", "3.74,2.80", "2.74,3.80", "1.74,5.80"]
+  expect knots(tab, ".lynx").size == 12 and tab.texts(css(".alike.lynx")) == List.filled(12, "1")
+  expect tab.texts(css("[data-deal='2 & 5'] .bead.fox > .patch")) == ["10"]
+  expect tab.texts(css("[data-deal='6 & 6'] .bead.fox > .patch")) == ["36"]
+  expect tab.texts(css(".bead > .patch")) == tab.texts(css(".bead"))
+}
+
+test "without Lynx the numbers are on patches too, as are the rounds of deals that have gone" {
+  tab = open_tab("/")
+  finish_first_round(tab)
+  expect tab.texts(css(".bead > .patch")) == ["3", "2", "5", "3", "6", "3"]
+  expect tab.texts(css(".fell-in > .patch")) == ["1", "1", "1"]
+}
+
 test "seeing as a player groups the deals that look alike to them" {
   tab = open_tab("/")
   tab.click("See as Hare")

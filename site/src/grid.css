@@ -12,9 +12,9 @@
   user-select: none;
 }
 
-.hare { --own: var(--hare-ink); }
-.fox { --own: var(--fox-ink); }
-.lynx { --own: var(--lynx-ink); }
+.hare { --own: var(--hare-ink); --wash: var(--hare-wash); }
+.fox { --own: var(--fox-ink); --wash: var(--fox-wash); }
+.lynx { --own: var(--lynx-ink); --wash: var(--lynx-wash); }
 
 .axis { display: flex; align-items: center; justify-content: space-between; color: var(--own); }
 .axis.fox { grid-area: 1 / 2; flex-direction: column; padding-bottom: 0.3rem; }
@@ -65,9 +65,10 @@
 /* The :where lets a cell that's crossed, gone or found override this. */
 :where(.three) .cell { background: linear-gradient(165deg, var(--hare-wash) 35%, var(--lynx-wash) 0 var(--lynx-end, 65%), var(--fox-wash) 0); }
 .cell:focus-visible { outline: 3px solid var(--ink); outline-offset: -3px; }
-[data-lens="hare"] .cell.open { background: var(--hare-wash); }
-[data-lens="fox"] .cell.open { background: var(--fox-wash); }
-[data-lens="lynx"] .cell.open { background: var(--lynx-wash); }
+[data-lens="hare"] { --wash: var(--hare-wash); }
+[data-lens="fox"] { --wash: var(--fox-wash); }
+[data-lens="lynx"] { --wash: var(--lynx-wash); }
+[data-lens] .cell.open { background: var(--wash); }
 .cell.nudged::after {
   content: "";
   position: absolute;
@@ -80,7 +81,7 @@
   animation: beckon 0.8s 3;
 }
 .cell.crossed { background: #e7dfcc; }
-.cell.gone { background: #efe6d1; box-shadow: none; cursor: default; }
+.cell.gone { --wash: #efe6d1; background: var(--wash); box-shadow: none; cursor: default; }
 .cell.found { z-index: 1; background: var(--gold); box-shadow: 0 0 0 3px #fff8, 0 0 24px var(--gold); cursor: default; }
 @media (hover: hover) {
   .cell:is(.open, .crossed):hover { box-shadow: inset 0 0 0 2px var(--ink); }
@@ -100,6 +101,14 @@
 .bead.fox { inset: 70% auto auto 70%; }
 /* A crossed deal counts until the round is over, so a halo keeps its numbers legible. */
 .crossed :is(.bead:not(.alike, .seen), .lone, .caption) { paint-order: stroke; -webkit-text-stroke: 0.22em #e7dfcc; }
+/* Elsewhere a thread would show through a number, so it has a patch of the color that it's on. */
+.patch { margin-inline: -0.1em; padding-inline: 0.1em; border-radius: 0.3em; }
+.open :not(.alike) > .patch, .board:not(.solved) .gone .patch { background: var(--wash); }
+/* A patch mustn't bite into a lit number, or into the edge of a small cell. */
+.open .caption { z-index: 2; }
+@container (max-width: 26rem) {
+  .dense .patch { line-height: 0.88; }
+}
 .dense .bead { font-size: max(var(--cell) * 0.31, 0.75rem); }
 
 .caption { display: none; color: var(--own); font-size: max(var(--cell) * 0.085, 0.55rem); translate: none; }
@@ -136,6 +145,7 @@
   font-size: max(var(--cell) * 0.29, 0.72rem);
 }
 .board .bead.seen.lone { border: 1.5px dashed var(--soft-ink); background: none; color: var(--ink); }
+.board .open .bead.seen.lone { background: var(--wash); }
 
 .fell-in { inset: auto 7% 7% auto; translate: none; color: #7a6d52; font-size: max(var(--cell) * 0.13, 0.6rem); }
 

@@ -110,7 +110,7 @@ view Cell(game: game, hand: pencil, deal: Deal) {
     on.blur={game.point_at(none)}
   >
     if @fell_in is some(round) {
-      <span class="fell-in">"{round}"</span>
+      <span class="fell-in"><span class="patch">"{round}"</span></span>
     } else if @standing == :found {
       <span class="answer">{deal.label()}</span>
     } else {
@@ -135,8 +135,10 @@ view Numbers(game: game, deal: Deal) {
     for player in game.briefing.players() {
       fact = game.briefing.fact(player)
       is_alike = game.supposed is some(other) and fact.of(other) == fact.of(deal)
-      <span class="bead {player.name}" class.alike={is_alike}>"{fact.of(deal)}"</span>
-      <span class="caption {player.name}">{fact.noun}</span>
+      <span class="bead {player.name}" class.alike={is_alike}>
+        <span class="patch">"{fact.of(deal)}"</span>
+      </span>
+      <span class="caption {player.name}"><span class="patch">{fact.noun}</span></span>
     }
   }
 }
