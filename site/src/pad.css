@@ -34,6 +34,6 @@ footer .primary:hover { background: #2b6350; }
   .pad { padding: 0.8rem 0.6rem; }
   .verdict { min-height: 3em; font-size: 0.875rem; }
   /* Otherwise the final round's longer button pushes the grid and the history off the pad. */
-  footer.three { flex-wrap: wrap; }
-  footer.three button:not(.icon) { padding-inline: 0.55rem; }
+  footer { flex-wrap: wrap; }
+  footer button:not(.icon) { padding-inline: 0.55rem; }
 }

@@ -27,7 +27,7 @@ pub view Pad(game: game) {
 view Tools(game: game) {
   live is_final = game.attempt.rounds_done + 1 == game.attempt.puzzle.round_count()
 
-  <footer class.three={game.has_lynx}>
+  <footer>
     <button
       class="ghost icon"
       aria-label="Undo"

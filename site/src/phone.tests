@@ -1,8 +1,8 @@
-// Three players have to fit a phone that's 360 pixels wide.
+// The page has to fit a phone that's 360 pixels wide.
 import test_tabs { BoundingBox, BrowserTab, css, open_tab }
 import ./links
 import ./model { Model }
-import ./playing { cell, cells_that_are, click_cells, labels }
+import ./playing { cell, cells_that_are, click_cells, finish_first_round, labels }
 
 with test_tabs
 
@@ -82,6 +82,19 @@ test "the longest history fits" {
   expect cells_that_are(tab, "found") == ["3 & 5"] and tab.count(css(".rounds .lynx")) == 11
   rounds = List.filled_by(11, at => ".rounds li:nth-child({at + 1})")
   expect_room_for(tab, rounds, css(".pad"))
+}
+
+test "without Lynx, the final round's button stays inside the pad too" {
+  tab = open_phone("the-tell")
+  finish_first_round(tab)
+  expect tab.texts(css(".pad .primary")) == ["Turn the cards over"]
+  expect_room_for(tab, [".rounds", ".board", ".pad .primary"], css(".pad"))
+  expect_no_spill(tab)
+
+  // The pad's margin is as wide on the right as on the left.
+  (pad, button) = (tab.bounding_box(css(".pad")), tab.bounding_box(css(".pad .primary")))
+  margin = tab.bounding_box(css(".rounds")).x - pad.x
+  expect (pad.x + pad.width - button.x - button.width - margin).abs() < 0.5
 }
 
 test "New deal keeps its full width, with Lynx or without" {
