@@ -14,6 +14,8 @@ limits site
 
   // Nor can a view make an Attempt that's further on, and ask that.
   only site/src/game, site/src/record may use site/src/attempt.Attempt.new
-  only site/src/game may use site/src/attempt.Attempt.check, site/src/record.Record.resume, site/src/progress.save
+  only site/src/game may use site/src/attempt.Attempt.check, site/src/progress.save
+  only site/src/progress may use site/src/record.Record.resume
+  only site/src/game, site/src/tile may use site/src/progress.attempt_at
 
 ui site/

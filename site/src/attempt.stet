@@ -7,6 +7,9 @@ import ./puzzle { Puzzle, Round, gone_for_good, is_honest, same_ears_same_rounds
 // `mistaken` ones shouldn't.
 pub type Verdict = blank | wrong(missed: Int, mistaken: Int) | right
 
+// How a puzzle stands, as its tile says. Rounds are numbered from 1.
+pub type Status = untouched | in_round(Int) | solved(Deal)
+
 pub type Attempt {
   pub readonly puzzle: Puzzle,
   pub readonly rounds_done: Size,
@@ -94,6 +97,22 @@ pub fn Attempt.fell_in(self, deal: Deal) -> Int? {
 
   proof gone_for_good(@puzzle, @rounds_done, deal)
   @puzzle.rounds()[..@rounds_done].find_where(round => round.rules_out(deal)).map(at => at + 1)
+}
+
+pub fn Attempt.status(self) -> Status {
+  claim (result == :untouched)
+    == (@crossed.is_empty() and @rounds_done == 0 and not @has_slipped and not @has_had_hint)
+  claim if result is :in_round(number) { number == @rounds_done + 1 }
+
+  // It never names a deal while there's another to choose from, nor a round that isn't being played.
+  claim (result is :solved(_)) == (@left_so_far().size == 1)
+  claim if result is :solved(deal) { @left_so_far() == [deal] and deal == @puzzle.truth() }
+  claim if result is :in_round(number) {
+    1 <= number <= @puzzle.round_count() and @puzzle.rounds()[number - 1].before == @standing()
+  }
+
+  if @answer() is some(deal) { return :solved(deal) }
+  if self == Attempt(@puzzle) { :untouched } else { :in_round(@rounds_done + 1) }
 }
 
 // Two attempts that have seen the same ears so far get the same answers, whatever was dealt and

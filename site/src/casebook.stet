@@ -1,8 +1,7 @@
 // The list of cases to choose from.
 import ./cases
 import ./deals { Deck }
-import ./progress
-import ./stars { Stars }
+import ./tile { Tile }
 
 pub view Casebook(current: Str, on.pick) {
   <ol class="casebook">
@@ -10,11 +9,7 @@ pub view Casebook(current: Str, on.pick) {
       (number, puzzle) = (at + 1, case.puzzle)
       deals = puzzle.setup.deck.deals()
       <li>
-        <a
-          href="?case={case.name}"
-          aria-current={if case.name == current { "page" }}
-          on.click={on.pick()}
-        >
+        <Tile name={case.name} puzzle={puzzle} is_current={case.name == current} on.pick={on.pick()}>
           <svg viewBox={frame(puzzle.setup.deck)} aria-hidden="true">
             for deal in deals key deal.label() {
               <circle cx={deal.fox} cy={deal.hare} r="0.38"/>
@@ -22,8 +17,7 @@ pub view Casebook(current: Str, on.pick) {
           </svg>
           <b>"{number}. {case.title}"</b>
           <small>"{deals.size} deals, {puzzle.round_count()} rounds"</small>
-          <Stars count={progress.record_of(case.name).best_stars}/>
-        </a>
+        </Tile>
       </li>
     }
   </ol>

@@ -10,7 +10,7 @@ import ./puzzle { Puzzle }
 
 pub helper game(name: Text, puzzle: Puzzle) {
   // This follows what's saved, so every tab has the same one.
-  pub live attempt = progress.record_of(name).resume(puzzle)
+  pub live attempt = progress.attempt_at(name, puzzle)
 
   // The attempt that this tab's history, verdict and hints are about.
   var as_left = copy @attempt

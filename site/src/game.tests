@@ -97,6 +97,12 @@ fn take_step(tab: BrowserTab, edit notes: Notes, step: Step) {
   }
 }
 
+fn Notes.line(self) -> List<Text> {
+  if @is_solved() { return ["It was 1 & 2"] }
+  is_begun = @crossed.size > 0 or @rounds_done > 0 or @has_slipped or @has_had_hint
+  if is_begun { ["Round {@rounds_done + 1} of 2"] } else { [] }
+}
+
 fn expect_notes(tab: BrowserTab, notes: Notes) {
   if notes.is_solved() {
     awards = [
@@ -117,17 +123,19 @@ fn expect_notes(tab: BrowserTab, notes: Notes) {
   expect tab.is_disabled("Redo") == notes.undone.is_empty()
 }
 
-test "any mix of moves, undo and reloads leaves the crosses and stars that it should" (
+test "any mix of moves, undo and reloads leaves the crosses, stars and tile that it should" (
   steps: Steps,
 ) {
   set_time_limit(120s)
-  tab = open_tab("/?case=the-tell")
+  (tab, onlooker) = (open_tab("/?case=the-tell"), open_tab("/?case=leftovers"))
+  onlooker.click("Cases")
   var notes = Notes {}
 
   // The last steps reach the ending, where a forgotten slip or hint would show.
   for step in steps + [:solve_round, :solve_round] {
     take_step(tab, edit notes, step)
     expect_notes(tab, notes)
+    expect onlooker.texts(css(".tile .line")) == notes.line()
   }
 
   tab.click("Cases")

@@ -3,6 +3,7 @@ import json { Json }
 import storage
 import ./attempt { Attempt }
 import ./cases { Case }
+import ./puzzle { Puzzle }
 import ./record { Record }
 
 data Progress { records: Map<Text, Record> = Map() }
@@ -27,6 +28,9 @@ fn read_progress(text: Str) -> Progress? {
 }
 
 pub fn record_of(name: Str) -> Record { @saved.value.records.get(name) else Record {} }
+
+// A puzzle and its tile both get their place from here, so they agree.
+pub fn attempt_at(name: Str, puzzle: Puzzle) -> Attempt { record_of(name).resume(puzzle) }
 
 pub fn has_begun(name: Str) -> Bool { @saved.value.records.has(name) }
 

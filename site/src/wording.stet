@@ -19,6 +19,14 @@ pub fn tally(attempt: Attempt) -> Text {
   "{attempt.crossed.size} of {standing} crossed out"
 }
 
+pub fn status(attempt: Attempt) -> Text? {
+  match attempt.status() {
+    :untouched => none
+    :in_round(number) => "Round {number} of {attempt.puzzle.round_count()}"
+    :solved(deal) => "It was {deal.label()}"
+  }
+}
+
 // `attempt` is as the check left it.
 pub fn verdict(verdict: Verdict, attempt: Attempt) -> Text {
   match verdict {

@@ -1,0 +1,17 @@
+.tile {
+  display: grid;
+  align-content: start;
+  gap: 0 0.75rem;
+  padding: 0.55rem 0.7rem;
+  border: 1px solid #ffffff1c;
+  border-radius: 10px;
+  background: #ffffff08;
+  color: var(--cream);
+  line-height: 1.35;
+  text-decoration: none;
+}
+.tile:hover { background: #ffffff14; }
+.tile[aria-current] { border-color: var(--gold); }
+
+.standing { display: flex; flex-wrap: wrap; align-items: center; gap: 0 0.6rem; min-height: 1.2rem; }
+.line { font-size: 0.85rem; font-weight: 600; white-space: nowrap; }
