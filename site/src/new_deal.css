@@ -7,8 +7,8 @@ p { margin: 0; }
 .lengths b { font: 700 1.25rem/1.3 var(--font-heading); }
 small { color: var(--mist); font-size: 0.78rem; }
 
-.lengths button, a, select { border: 1px solid #ffffff38; border-radius: 10px; background-color: #1f3932; color: var(--cream); }
-.lengths button:hover, a:hover { border-color: var(--gold); }
+.lengths button, select { border: 1px solid #ffffff38; border-radius: 10px; background-color: #1f3932; color: var(--cream); }
+.lengths button:hover { border-color: var(--gold); }
 
 .choices { display: grid; grid-template-columns: repeat(4, minmax(0, 1fr)); align-items: start; gap: 0.7rem; }
 label { grid-column: span 2; margin: 0; }
@@ -17,9 +17,9 @@ select { width: 100%; }
 
 .joins { grid-column: auto; justify-self: start; color: var(--lynx-glow); font-weight: 600; }
 
-ul { display: flex; flex-wrap: wrap; align-content: start; gap: 0.5rem; min-height: 3.6rem; margin: 0; padding: 0; list-style: none; }
-li { margin: 0; }
-a { display: grid; justify-items: center; gap: 0.2rem; padding: 0.45rem 0.8rem; text-decoration: none; }
+ul { display: grid; grid-template-columns: repeat(auto-fill, minmax(12rem, 1fr)); gap: 0.5rem; min-height: 3.6rem; margin: 0; padding: 0; list-style: none; }
+li { display: grid; margin: 0; }
+.title b { margin-right: 0.3rem; font-family: var(--font-heading); font-size: 1.05rem; }
 
 @media (max-width: 36rem) {
   label:not(.rule, .joins, :has(small)) { grid-column: span 2; }

@@ -8,7 +8,7 @@ import ./knowledge { Briefing, are_different }
 import ./links
 import ./progress
 import ./puzzle { Setup, highest_with_lynx }
-import ./stars { Stars }
+import ./tile { Tile }
 
 // These outlast the dialog, so that someone can come back for a table's next puzzle.
 var has_lynx = false
@@ -76,6 +76,7 @@ pub view NewDeal(current: Str, on.pick) {
       deck = Deck { lowest: @lowest, highest: @highest, pairing: @pairing }
       <Found
         setup={Setup { deck, briefing: Briefing { hare: @hare_fact, fox: @fox_fact, lynx: @lynx } }}
+        current={current}
         on.pick={on.pick()}
       />
     }
@@ -126,7 +127,7 @@ view CardChoice(label: Str, cards: [Card], edit card: Card) {
   </label>
 }
 
-view Found(setup: Setup, on.pick) {
+view Found(setup: Setup, current: Str, on.pick) {
   live puzzles = dealer.puzzles(setup)
 
   <p class="found" role="status">
@@ -140,12 +141,15 @@ view Found(setup: Setup, on.pick) {
   </p>
   <ul>
     for at, puzzle in @puzzles key at {
-      name = links.name_of(puzzle)
+      name = links.name_at(puzzle, at)
       <li>
-        <a href="?case={name}" on.click={on.pick()}>
-          <span>{puzzle.round_count().with_noun("round", "rounds")}</span>
-          <Stars count={progress.record_of(name).best_stars}/>
-        </a>
+        <Tile name={name} puzzle={puzzle} is_current={name == current} on.pick={on.pick()}>
+          <span class="title">
+            <b>"Puzzle {at + 1}"</b>
+            " "
+            <small>{puzzle.round_count().with_noun("round", "rounds")}</small>
+          </span>
+        </Tile>
       </li>
     }
   </ul>

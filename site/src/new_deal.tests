@@ -26,7 +26,7 @@ test "a table of your own lists its puzzles, which can be played for stars" {
   tab.type("Highest card", "9")
   tab.type("House rule", "Hare’s card is never the higher")
   expect tab.is_visible("This table hides 8 puzzles.")
-  expect tab.texts(css("dialog li a > span:first-child"))
+  expect tab.texts(css("dialog li a small"))
     == [3, 3, 4, 5, 6, 7, 8, 9].map(count => "{count} rounds")
 
   tab.click(css("dialog li:first-child a"))
@@ -94,8 +94,7 @@ test "switching Lynx on gives her the sum, and brings the highest card down to 7
     == ["gap", "product", "sum", "1", "7", "hare_lower"]
   expect tab.texts(css(".choices label:nth-child(5) option")) == ["4", "5", "6", "7"]
   expect tab.is_visible("This table hides 6 puzzles.")
-  expect tab.texts(css("dialog li a > span:first-child"))
-    == [2, 2, 2, 2, 2, 3].map(count => "{count} rounds")
+  expect tab.texts(css("dialog li a small")) == [2, 2, 2, 2, 2, 3].map(count => "{count} rounds")
   expect tab.attribute(css("dialog li:last-child a"), "href")
     == "?case=gap.product.sum.hare_lower.1.7.6"
 

@@ -1,6 +1,7 @@
 // The steps and questions that the page tests share.
 import test_tabs { BrowserTab, css }
 import ./deals { Deal }
+import ./links
 import ./puzzle { Puzzle }
 
 pub fn cell(label: Str) -> Text { css(".cell[data-deal='{label}']") }
@@ -49,4 +50,15 @@ pub fn play_to_the_end(tab: BrowserTab, puzzle: Puzzle) {
 
     tab.press("n")
   }
+}
+
+pub fn puzzle_named(name: Str) -> Puzzle {
+  links.case_named(name)?.puzzle else panic("there's no such puzzle")
+}
+
+// Opens New deal, seats Lynx, and chooses the three facts, the two cards and the house rule.
+pub fn set_table_with_lynx(tab: BrowserTab, choices: [Str]) {
+  tab.click("New deal")
+  tab.click("Lynx joins the table")
+  for at, choice in choices { tab.type(css(".choices label:nth-child({at + 1}) select"), choice) }
 }

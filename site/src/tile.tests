@@ -1,6 +1,8 @@
 import test_tabs { BrowserTab, css, open_blank_tab, open_tab }
 import ./model { Model }
-import ./playing { cell, click_cells, labels, solve_first_case }
+import ./playing {
+  cell, click_cells, labels, play_to_the_end, puzzle_named, set_table_with_lynx, solve_first_case,
+}
 import ./cases
 
 with test_tabs
@@ -92,4 +94,82 @@ test "a record that doesn't fit its puzzle is read as the puzzle reads it" {
   tab.visit("/")
   tab.click("Cases")
   expect [1, 2, 3].map(number => line_of(tab, number)) == [none, none, some("Round 1 of 3")]
+}
+
+const sixth = "gap.product.sum.hare_lower.1.7.6"
+
+test "New deal numbers its tiles as their links are, and marks the one on the screen" {
+  tab = open_tab("/?case={sixth}")
+  play_to_the_end(tab, puzzle_named(sixth))
+  set_table_with_lynx(tab, [])
+  expect tab.texts(css(".tile b")) == List.filled_by(6, at => "Puzzle {at + 1}")
+  expect marked(tab) == ["Puzzle 6"] and tab.texts(css("{tile(6)} small")) == ["3 rounds"]
+  expect line_of(tab, 6) == "It was 3 & 5"
+  for number in 1..=5 {
+    expect line_of(tab, number) is none
+    expect tab.attribute(css(tile(number)), "href")
+      == "?case=gap.product.sum.hare_lower.1.7.{number}"
+  }
+
+  tab.press_in(css(tile(1)), "tab")
+  expect tab.is_focused(css(tile(2)))
+
+  // The sixth puzzle of another table is another puzzle.
+  tab.type(css(".choices label:nth-child(1) select"), "product")
+  tab.type(css(".choices label:nth-child(2) select"), "gap")
+  expect tab.count(css(tile(6))) == 1 and tab.count(css(".tile .line, .tile[aria-current]")) == 0
+}
+
+test "a case has the same tile in New deal as in Cases" {
+  tab = open_tab("/?case=three-at-the-table")
+  play_to_the_end(tab, cases.all[12].puzzle)
+  set_table_with_lynx(tab, ["sum", "product", "gap", "1", "4", "hare_no_higher"])
+  expect tab.count(css(".tile")) == 4 and marked(tab) == ["Puzzle 2"]
+  expect stars_of(tab, 2) == 3 and line_of(tab, 2) == "It was 2 & 3"
+  tab.click("Close")
+  tab.click("Cases")
+  expect stars_of(tab, 13) == 3 and line_of(tab, 13) == "It was 2 & 3"
+}
+
+test "New deal's list follows another tab's play, and has it after a reload" {
+  (idle, busy) = (open_tab("/"), open_tab("/?case={sixth}"))
+  set_table_with_lynx(idle, [])
+  busy.press("i")
+  expect line_of(idle, 6) == "Round 1 of 3" and marked(idle).is_empty()
+  busy.press("i")
+  expect line_of(idle, 6) is none
+  play_to_the_end(busy, puzzle_named(sixth))
+  expect line_of(idle, 6) == "It was 3 & 5" and stars_of(idle, 6) == 3
+  idle.reload()
+  set_table_with_lynx(idle, [])
+  expect line_of(idle, 6) == "It was 3 & 5" and stars_of(idle, 6) == 3
+}
+
+// Points at each tile, and presses the keys that would be moves or hints at the table.
+fn browse(tab: BrowserTab) {
+  for number in 1..=tab.count(css(".tile")) { tab.hover(css(tile(number))) }
+  for key in ["h", "f", "l", "e", "i", "n", "ctrl+z"] { tab.press_in(css(tile(1)), key) }
+  tab.click("Close")
+}
+
+fn browse_both_lists(tab: BrowserTab) {
+  tab.click("Cases")
+  browse(tab)
+  set_table_with_lynx(tab, [])
+  browse(tab)
+}
+
+test "looking at the lists saves nothing, and costs no star" {
+  tab = open_tab("/")
+  browse_both_lists(tab)
+  expect tab.stored_keys(:local).is_empty()
+
+  click_cells(tab, ["1 & 1"])
+  saved = tab.stored(:local, "twitching-ear") else panic("the cross wasn't saved")
+  browse_both_lists(tab)
+  expect tab.stored(:local, "twitching-ear") == saved and tab.stored_keys(:local).size == 1
+
+  tab.click("Undo")
+  solve_first_case(tab)
+  expect tab.texts(css(".awards .won")) == ["Solved", "No slips", "No hints"]
 }
