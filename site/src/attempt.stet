@@ -104,7 +104,8 @@ pub fn Attempt.status(self) -> Status {
     == (@crossed.is_empty() and @rounds_done == 0 and not @has_slipped and not @has_had_hint)
   claim if result is :in_round(number) { number == @rounds_done + 1 }
 
-  // It never names a deal while there's another to choose from, nor a round that isn't being played.
+  // It never names a deal while there's another to choose from, nor a round that isn't being
+  // played.
   claim (result is :solved(_)) == (@left_so_far().size == 1)
   claim if result is :solved(deal) { @left_so_far() == [deal] and deal == @puzzle.truth() }
   claim if result is :in_round(number) {

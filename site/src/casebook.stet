@@ -9,7 +9,12 @@ pub view Casebook(current: Str, on.pick) {
       (number, puzzle) = (at + 1, case.puzzle)
       deals = puzzle.setup.deck.deals()
       <li>
-        <Tile name={case.name} puzzle={puzzle} is_current={case.name == current} on.pick={on.pick()}>
+        <Tile
+          name={case.name}
+          puzzle={puzzle}
+          is_current={case.name == current}
+          on.pick={on.pick()}
+        >
           <svg viewBox={frame(puzzle.setup.deck)} aria-hidden="true">
             for deal in deals key deal.label() {
               <circle cx={deal.fox} cy={deal.hare} r="0.38"/>

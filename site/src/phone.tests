@@ -2,7 +2,10 @@
 import test_tabs { BoundingBox, BrowserTab, css, open_tab }
 import ./links
 import ./model { Model }
-import ./playing { cell, cells_that_are, click_cells, finish_first_round, labels }
+import ./playing {
+  cell, cells_that_are, click_cells, ears_on, finish_first_round, labels, set_table_with_lynx,
+}
+import ./cases
 
 with test_tabs
 
@@ -105,4 +108,43 @@ test "New deal keeps its full width, with Lynx or without" {
     expect tab.bounding_box(css(".choices")).width == tab.bounding_box(css(".new-deal")).width
     expect not tab.overflows_horizontally(css("dialog, dialog label"))
   }
+}
+
+// Each tile is inside the dialog's width and clear of the others, and so is each part of a tile.
+fn expect_tiles_fit(tab: BrowserTab, heading: [Text]) {
+  expect not tab.overflows_horizontally(css("html, dialog, .tile, .tile span"))
+  tiles = tab.bounding_boxes(css(".tile"))
+  for at, box in tiles {
+    expect 0.0 <= box.x and box.x + box.width <= 360.0
+    expect tiles[..at].all(earlier => are_apart(earlier, box))
+
+    parts = (heading + [".stars", ".line", ".small-rounds > span"]).map(
+      part => "dialog li:nth-child({at + 1}) {part}"
+    )
+    boxes = tab.bounding_boxes(css(parts.join(", ")))
+    for done, part in boxes {
+      expect is_inside(part, box) and boxes[..done].all(earlier => are_apart(earlier, part))
+    }
+  }
+}
+
+test "a list with an eleven-round puzzle fits" {
+  set_time_limit(180s)
+  name = "lower.last_digit.score.hare_no_higher.1.7.15"
+  tab = open_phone(name)
+  play_through(tab, name)
+  set_table_with_lynx(tab, ["lower", "last_digit", "score", "1", "7", "hare_no_higher"])
+  expect tab.count(css(".tile")) == 15
+  expect tab.texts(css("dialog li:last-child .line")) == ["It was 3 & 4"]
+  expect ears_on(tab, "dialog li:last-child") == List.filled<Text>(10, "...") + ["H.."]
+  expect_tiles_fit(tab, ["b", "small"])
+}
+
+test "Cases fits, with a line on every tile" {
+  tab = open_phone("the-tell")
+  records = cases.all.map(case => `"` + case.name + `": {"rounds_done": 2}`)
+  tab.store(:local, "twitching-ear", `{"records": {` + records.join(", ") + "}}")
+  tab.click("Cases")
+  expect tab.count(css(".tile .line")) == 15
+  expect_tiles_fit(tab, [".tile > svg", "b", "small"])
 }

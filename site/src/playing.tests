@@ -52,6 +52,23 @@ pub fn play_to_the_end(tab: BrowserTab, puzzle: Puzzle) {
   }
 }
 
+// What a tile draws for each round: the initials of those whose ears twitch, a dot for each ear
+// that's still, and the round's number if it has no picture.
+pub fn ears_on(tab: BrowserTab, tile: Str) -> List<Text> {
+  rounds = "{tile} .small-rounds > span"
+  var drawn = tab.texts(css(rounds))
+  for at in 0..drawn.size {
+    for (player, initial) in [("hare", "H"), ("fox", "F"), ("lynx", "L")] {
+      ear = css("{rounds}:nth-child({at + 1}) .{player}")
+      if tab.count(ear) == 0 { continue }
+      is_twitching = tab.attribute(ear, "class") is some(class) and class.contains("twitching")
+      drawn[at].add(if is_twitching { initial } else { "." })
+    }
+  }
+
+  drawn
+}
+
 pub fn puzzle_named(name: Str) -> Puzzle {
   links.case_named(name)?.puzzle else panic("there's no such puzzle")
 }
@@ -60,5 +77,7 @@ pub fn puzzle_named(name: Str) -> Puzzle {
 pub fn set_table_with_lynx(tab: BrowserTab, choices: [Str]) {
   tab.click("New deal")
   tab.click("Lynx joins the table")
-  for at, choice in choices { tab.type(css(".choices label:nth-child({at + 1}) select"), choice) }
+  for at, choice in choices {
+    tab.type(css(".choices label:nth-child({at + 1}) select"), choice)
+  }
 }

@@ -17,6 +17,19 @@ li:has(svg) { border: 1px solid transparent; background: var(--felt); }
 li[aria-current] { box-shadow: 0 0 0 2px #e2a414; }
 svg { width: 100%; height: 100%; }
 
+.small-rounds { display: flex; flex-wrap: wrap; gap: 2px; }
+.small-rounds > span {
+  display: grid;
+  place-items: center;
+  width: 1.6rem;
+  height: 1.45rem;
+  border: 1px dashed #ffffff38;
+  border-radius: 5px;
+  color: var(--mist);
+  font-size: 0.7rem;
+}
+.small-rounds > span:has(svg) { border: none; background: var(--felt); }
+
 .ear { fill: none; stroke-width: 1.4; stroke-linejoin: round; transform-box: fill-box; transform-origin: bottom; }
 .hare { stroke: var(--hare-glow); }
 .fox { stroke: var(--fox-glow); }
@@ -28,6 +41,7 @@ svg { width: 100%; height: 100%; }
 
 /* Lynx's ear is between the others, as she is at the table. */
 .three li { width: 2.9rem; }
+.small-rounds.three > span { width: 2.3rem; }
 .three .fox { translate: 16px; }
 
 @media (max-width: 30rem) {

@@ -1,6 +1,6 @@
 // The public history, which is what each ear has done in each round so far.
 import ./attempt { Attempt }
-import ./knowledge { Player }
+import ./knowledge { Ears, Player }
 import ./wording
 
 pub view Rounds(attempt: Attempt) {
@@ -16,18 +16,8 @@ pub view Rounds(attempt: Attempt) {
       for at in 0..@count {
         <li aria-current={if at == attempt.rounds_done { "step" }}>
           if @history.get(at) is some(ears) {
-            label = "Round {at + 1}: {wording.tells(ears)}"
-            <svg
-              viewBox={if @has_lynx { "0 0 52 30" } else { "0 0 36 30" }}
-              role="img"
-              aria-label={label}
-              data-tip={label}
-              tabindex="0"
-            >
-              for player in attempt.puzzle.setup.briefing.players() {
-                <Ear player={player} is_twitching={ears.twitches(player)}/>
-              }
-            </svg>
+            label = wording.round(at + 1, ears)
+            <Picture ears={ears} role="img" aria-label={label} data-tip={label} tabindex="0"/>
           } else {
             "{at + 1}"
           }
@@ -35,6 +25,32 @@ pub view Rounds(attempt: Attempt) {
       }
     </ol>
   </div>
+}
+
+// The same history for a tile. That's a link, so this is one picture, which Tab doesn't stop at.
+pub view SmallRounds(attempt: Attempt) {
+  live history = attempt.history()
+
+  <span
+    class="small-rounds"
+    class.three={attempt.puzzle.setup.briefing.seats(:lynx)}
+    role="img"
+    aria-label={wording.history(@history)}
+  >
+    for at in 0..attempt.puzzle.round_count() {
+      <span>
+        if @history.get(at) is some(ears) { <Picture ears={ears}/> } else { "{at + 1}" }
+      </span>
+    }
+  </span>
+}
+
+view Picture(ears: Ears, ...svg) {
+  <svg viewBox={if ears.lynx is none { "0 0 36 30" } else { "0 0 52 30" }} ...>
+    <Ear player={:hare} is_twitching={ears.hare}/>
+    <Ear player={:fox} is_twitching={ears.fox}/>
+    if ears.lynx is some(twitches) { <Ear player={:lynx} is_twitching={twitches}/> }
+  </svg>
 }
 
 view Ear(player: Player, is_twitching: Bool) {

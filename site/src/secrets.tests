@@ -2,7 +2,7 @@
 import test_tabs { BrowserTab, css, open_tab }
 import ./links
 import ./model { Model }
-import ./playing { cell, click_cells, labels }
+import ./playing { cell, click_cells, labels, set_table_with_lynx }
 
 with test_tabs
 
@@ -91,6 +91,27 @@ test "two puzzles look just the same until their ears differ in a middle round" 
 test "two puzzles with Lynx look just the same until her ear differs" {
   set_time_limit(300s)
   expect_twins("sum.product.gap.hare_no_higher.1.4", (3, 4), 1)
+}
+
+test "two tiles look just the same until their puzzles' ears differ" {
+  table_name = "sum.product.gap.hare_no_higher.1.4"
+  tab = open_tab("/")
+  set_table_with_lynx(tab, ["sum", "product", "gap", "1", "4", "hare_no_higher"])
+  tiles = [3, 4].map(place => "[href='?case={table_name}.{place}']")
+  names = attributes.words().list().filter(name => name != "href") + ["viewBox"]
+
+  // Best stars may be left from an earlier game, and mustn't open up this one.
+  for (record, are_alike) in [
+    ("\{}", true),
+    (`{"has_had_hint": true, "best_stars": 3}`, true),
+    (`{"rounds_done": 1}`, false),
+  ] {
+    records = [3, 4].map(place => `"` + "{table_name}.{place}" + `": ` + record)
+    tab.store(:local, "twitching-ear", `{"records": {` + records.join(", ") + "}}")
+    expect (markup(tab, tiles[0], names) == markup(tab, tiles[1], names)) == are_alike
+    expect tab.texts(css(tiles[0]))[0].replace("Puzzle 3", "Puzzle 4")
+      == tab.texts(css(tiles[1]))[0]
+  }
 }
 
 // Twins part by the final round, and agree on what goes in this one, so they'd miss these leaks.

@@ -1,6 +1,7 @@
 // A puzzle's link in a list, which tells only what the puzzle itself would if it were opened.
 import ./progress
 import ./puzzle { Puzzle }
+import ./rounds { SmallRounds }
 import ./stars { Stars }
 import ./wording
 
@@ -14,5 +15,6 @@ pub view Tile(name: Str, puzzle: Puzzle, is_current: Bool, on.pick, children: vi
       <Stars count={progress.record_of(name).best_stars}/>
       if wording.status(@attempt) is some(line) { <span class="line">{line}</span> }
     </span>
+    <span class="ears"><SmallRounds attempt={@attempt}/></span>
   </a>
 }

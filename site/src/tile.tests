@@ -1,7 +1,9 @@
 import test_tabs { BrowserTab, css, open_blank_tab, open_tab }
+import ./knowledge { Ears }
 import ./model { Model }
 import ./playing {
-  cell, click_cells, labels, play_to_the_end, puzzle_named, set_table_with_lynx, solve_first_case,
+  cell, click_cells, ears_on, labels, play_to_the_end, puzzle_named, set_table_with_lynx,
+  solve_first_case,
 }
 import ./cases
 
@@ -30,6 +32,10 @@ test "a solved case's tile names its deal, and one that was only looked at has n
   tab.click("Cases")
   expect stars_of(tab, 1) == 3 and tab.texts(css("{tile(1)} small")) == ["6 deals, 2 rounds"]
   expect line_of(tab, 1) == "It was 1 & 2" and line_of(tab, 2) is none
+  expect ears_on(tab, tile(1)) == ["H.", "HF"] and ears_on(tab, tile(2)) == ["..", "2"]
+  expect tab.name_of(css(tile(1)))
+    == "1. The tell 6 deals, 2 rounds 3 of 3 stars It was 1 & 2 "
+      + "Round 1: only Hare’s ear twitches. Round 2: both ears twitch."
 
   tab.click(css(tile(2)))
   tab.hover(cell("2 & 3"))
@@ -73,7 +79,7 @@ test "Cases follows another tab's play, and keeps its own mark" {
   expect line_of(idle, 1) == "It was 1 & 2" and marked(idle) == ["2. Two quiet ears"]
 }
 
-test "after Play again, a tile keeps its stars and no longer names the deal" {
+test "after Play again, a tile keeps its stars and hides the deal and the later ears" {
   tab = open_tab("/")
   solve_first_case(tab)
   tab.click("Play again")
@@ -81,6 +87,7 @@ test "after Play again, a tile keeps its stars and no longer names the deal" {
   click_cells(tab, ["1 & 1"])
   tab.click("Cases")
   expect line_of(tab, 1) == "Round 1 of 2" and stars_of(tab, 1) == 3
+  expect ears_on(tab, tile(1)) == ["H.", "2"]
 }
 
 test "a record that doesn't fit its puzzle is read as the puzzle reads it" {
@@ -104,7 +111,7 @@ test "New deal numbers its tiles as their links are, and marks the one on the sc
   set_table_with_lynx(tab, [])
   expect tab.texts(css(".tile b")) == List.filled_by(6, at => "Puzzle {at + 1}")
   expect marked(tab) == ["Puzzle 6"] and tab.texts(css("{tile(6)} small")) == ["3 rounds"]
-  expect line_of(tab, 6) == "It was 3 & 5"
+  expect line_of(tab, 6) == "It was 3 & 5" and ears_on(tab, tile(6)) == [".F.", ".FL", "HFL"]
   for number in 1..=5 {
     expect line_of(tab, number) is none
     expect tab.attribute(css(tile(number)), "href")
@@ -112,7 +119,7 @@ test "New deal numbers its tiles as their links are, and marks the one on the sc
   }
 
   tab.press_in(css(tile(1)), "tab")
-  expect tab.is_focused(css(tile(2)))
+  expect tab.is_focused(css(tile(2))) and tab.count(css(".tile :is(a, [tabindex])")) == 0
 
   // The sixth puzzle of another table is another puzzle.
   tab.type(css(".choices label:nth-child(1) select"), "product")
@@ -126,9 +133,11 @@ test "a case has the same tile in New deal as in Cases" {
   set_table_with_lynx(tab, ["sum", "product", "gap", "1", "4", "hare_no_higher"])
   expect tab.count(css(".tile")) == 4 and marked(tab) == ["Puzzle 2"]
   expect stars_of(tab, 2) == 3 and line_of(tab, 2) == "It was 2 & 3"
+  ears = ears_on(tab, tile(2))
   tab.click("Close")
   tab.click("Cases")
   expect stars_of(tab, 13) == 3 and line_of(tab, 13) == "It was 2 & 3"
+  expect ears.size == 2 and ears_on(tab, tile(13)) == ears
 }
 
 test "New deal's list follows another tab's play, and has it after a reload" {
@@ -143,6 +152,48 @@ test "New deal's list follows another tab's play, and has it after a reload" {
   idle.reload()
   set_table_with_lynx(idle, [])
   expect line_of(idle, 6) == "It was 3 & 5" and stars_of(idle, 6) == 3
+}
+
+fn initials(ears: Ears) -> Text {
+  lynx = match ears.lynx {
+    none => ""
+    some(true) => "L"
+    some(false) => "."
+  }
+
+  "{if ears.hare { "H" } else { "." }}{if ears.fox { "F" } else { "." }}{lynx}"
+}
+
+test "in every round of every case, the tile agrees with the model and with the pad" {
+  set_time_limit(300s)
+  for at, case in cases.all {
+    (tab, model) = (open_tab("/?case={case.name}"), Model(case.puzzle.setup, case.puzzle.truth))
+    count = model.round_count()
+    tab.click("Cases")
+    for done in 0..=count {
+      record = `{"rounds_done": ` + "{done}" + `, "has_had_hint": true}`
+      tab.store(:local, "twitching-ear", `{"records": {"` + case.name + `": ` + record + "}}")
+      expect ears_on(tab, tile(at + 1)) == List.filled_by(count, round => if round <= done {
+        initials(model.ears(round))
+      } else {
+        "{round + 1}"
+      })
+
+      history = List.filled_by(
+        min(done + 1, count),
+        round => tab.attribute(css(".rounds li:nth-child({round + 1}) svg"), "aria-label") else "",
+      )
+      expect tab.name_of(css("{tile(at + 1)} .small-rounds")) == history.join(". ") + "."
+      expect line_of(tab, at + 1)
+        == if done < count {
+          tab.texts(css(".rounds h3"))[0]
+        } else {
+          "It was {model.left(count)[0].label()}"
+        }
+    }
+
+    tab.close()
+  }
 }
 
 // Points at each tile, and presses the keys that would be moves or hints at the table.

@@ -58,6 +58,12 @@ pub fn tells(ears: Ears) -> Text {
   }
 }
 
+pub fn round(number: Int, ears: Ears) -> Text { "Round {number}: {tells(ears)}" }
+
+pub fn history(rounds: [Ears]) -> Text {
+  List.filled_by(rounds.size, at => "{round(at + 1, rounds[at])}.").join(" ")
+}
+
 // What one ear reveals, and what the solver should do about it.
 pub data Reading { meaning: Text, advice: Text }
 
