@@ -123,6 +123,7 @@ pub proof fn nothing_is_told_early(one: Attempt, other: Attempt, deal: Deal) {
   require every at in 0..=one.rounds_done { one.history().get(at) == other.history().get(at) }
   claim one.standing() == other.standing() and one.ears() == other.ears()
   claim one.answer() == other.answer() and one.fell_in(deal) == other.fell_in(deal)
+  claim one.status() == other.status() or one.status() == :untouched or other.status() == :untouched
 
   same_ears_same_rounds(one.puzzle, other.puzzle, one.rounds_done)
 }
