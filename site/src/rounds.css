@@ -41,7 +41,7 @@ svg { width: 100%; height: 100%; }
 
 /* Lynx's ear is between the others, as she is at the table. */
 .three li { width: 2.9rem; }
-.small-rounds.three > span { width: 2.3rem; }
+.small-rounds.three > span { width: 2.25rem; }
 .three .fox { translate: 16px; }
 
 @media (max-width: 30rem) {
