@@ -67,7 +67,7 @@ The first three are the brief's. Where it was silent, these were also decided:
   untouched once more, so its tile keeps its stars, and hides the deal and the later ears.
 - Tiles outlast a reload, but the table that's set in New deal doesn't, since choosing one saves
   nothing.
-- A thread passes behind every number on the grid.
+- A thread passes behind the grid's numbers, and behind the facts' names on a small grid.
 - Your place and your best stars in each puzzle are kept in the browser. Two tabs on one puzzle show
   the same game. If a tab has missed a save, its next move is dropped, and it catches up. A
   browser that's killed may lose the last minute of saves.
@@ -90,6 +90,9 @@ that the page is given. No proof covers what a view draws, or which rule a butto
 - The answer is given only once the puzzle is solved, a round's ears only once it has begun, and the
   round that ruled a deal out only once that's over. Two puzzles at one table whose ears have agreed
   so far agree on all of these, and on the deals in play.
+- A tile's line names a deal exactly when one is left, and it's the true one. Otherwise it gives the
+  round that's being played, unless there's no cross, finished round, slip or hint, and then there's
+  no line. Putting that in words, and handing a tile the right record, are only tested.
 - Crossing out, rubbing out and inverting change just the crosses that they should.
 - A check finishes a round exactly when there are crosses, and they're on just the deals that don't
   fit the ears. So it never passes with the true deal crossed out. Those deals then go, and no
@@ -118,7 +121,8 @@ that the page is given. No proof covers what a view draws, or which rule a butto
 A puzzle's true deal and its rounds are private, and package.stet lets only the rules read them. So a
 view that reads the answer, a later round or the deals that this round rules out doesn't compile.
 Nor does one that makes, resumes or checks an attempt of its own. The exceptions are a hint's
-explanation and the ending, and it's only tested that those wait their turn. Nothing stops a view
+explanation and the ending, and it's only tested that those wait their turn. A tile may ask for the
+saved attempt, by the same function as the game, and can't check or save it. Nothing stops a view
 from working the answer out for itself, as the solver can.
 
 ## What's checked as it runs
@@ -144,13 +148,20 @@ from working the answer out for itself, as the solver can.
 - That the page gives nothing away. For three pairs of puzzles, the text and a list of attributes
   have to match until the ears differ. In each round of five cases, no open cell may stand out. One
   pair and one case have Lynx.
-- That the largest grid and the longest history with Lynx fit a phone that's 360 pixels wide.
+- Rule 7. In each round of all fifteen cases, a tile's ears and line are compared with the model and
+  the pad. New deal's tiles are read back at three tables, and one pair of them has to match until
+  their ears differ. Both lists are watched from another tab, and after a reload.
+- Rule 8, by pointing at each tile of both lists and pressing the game's keys there.
+- That the largest grid and the longest history with Lynx, the final round without her, Cases and New
+  deal's longest list fit a phone that's 360 pixels wide.
 - Undo, saving, and that each kind of hint costs a star. Generated mixes of moves and reloads are
   compared with a model, on the first case, in one tab and in two.
 - That a damaged record leaves the others alone, on generated JSON.
 - That a drag marks the same cells at any speed, along each straight line of one grid.
 - That Tab reaches every tooltip, and that no highlight in grid.css replaces the focus ring.
 - The wording, the threads, and the handling of the mouse, touch and keys, by examples worked by hand.
+  A test can't read pixels, so it only checks the markup and the styles that hide a thread behind a
+  number. The result was looked at in screenshots.
 
 ## The code
 
@@ -163,7 +174,7 @@ It's all in site/src. A view's styles are in the .css file of the same name.
 | State and input | game, progress, pencil, cursor, commands |
 | The table | app, table, scene, animals, coach, ending, wording |
 | The solver's pad | pad, rounds, grid, threads |
-| The dialogs | masthead, casebook, new_deal, help, stars |
+| The dialogs | masthead, casebook, new_deal, tile, help, stars |
 
 It uses Stet's look, icons, dialog, tooltips, shortcuts, list_keys and extra/undo. It leaves out
 extra/data_table, since the grid is a game board whose cells are buttons under an SVG overlay, with
