@@ -76,54 +76,70 @@ The first three are the brief's. Where it was silent, these were also decided:
 
 ## What's proved
 
-These hold for every deck, choice of facts and deal, with Lynx or without. They're about the values
-that the page is given. No proof covers what a view draws, or which rule a button calls.
+These hold for every deck, choice of facts and deal, with Lynx or without. The proofs cover the
+game's logic, and not the page around it. What's drawn, how it's worded, what each click or key
+does, and which puzzle or saved record the logic is handed are only tested. So is the arithmetic of
+each fact and house rule.
 
-- Rules 1 to 3 hold for every puzzle that can be made. A puzzle starts with each of its deck's
-  deals once, and each round keeps just those that would have caused the ears that were seen.
-- A deal makes a puzzle exactly when the ears single it out and, if Lynx is there, all three count.
-  The dealer's list for a table has every such deal, and no other. That's rule 6.
+**The puzzles**
+
+- Rules 1 to 3 hold. A puzzle starts with each of its deck's deals once, and each round keeps just
+  those that would have caused the ears that were seen.
 - A player who twitches can't be wrong, and one who is still has another deal that fits.
 - The true deal is never ruled out, and every round rules something out.
-- The deals in play are just those that the finished rounds have left, and the current ears are what
-  the true deal would cause among them. A puzzle counts as solved exactly when one deal is left.
-- The answer is given only once the puzzle is solved, a round's ears only once it has begun, and the
-  round that ruled a deal out only once that's over. Two puzzles at one table whose ears have agreed
-  so far agree on all of these, and on the deals in play.
+- Rule 6 holds. A deal makes a puzzle exactly when the ears single it out and, if Lynx is there, all
+  three count. A table's list has every such deal, and no other.
+- Every deal has a row and a column in the grid. Those are in order, and never repeated.
+
+**Playing**
+
+- The deals in play are just those that the finished rounds have left, and the ears do what the true
+  deal would cause among them. A puzzle is solved exactly when one deal is left.
+- Crossing out and rubbing out change just the chosen deals, and Invert flips every deal in play.
+  Only the main button begins a drag, and a finger never does. Which deals a drag passes is only
+  tested.
+- **Next round** succeeds exactly when the crosses are on just the deals that don't fit the ears, so
+  never with the true deal crossed out. Those deals then go, and the next round has no crosses.
+- Wrong crosses are a slip, and the missed and the mistaken deals are counted correctly. Pressing
+  **Next round** with no crosses isn't a slip.
+- An unsolved puzzle earns no stars. A solved one earns three, less one for any slip and one for any
+  hint. That each kind of hint gets counted is only tested.
+- A puzzle's record gives back the place that your last move led to, and no move lowers its best
+  stars. A move from an out-of-date place changes nothing. Keeping the record in the browser is only
+  tested, and a crash or damaged storage can lose stars.
+
+**What's kept secret**
+
+- Part of rule 4 holds. The game gives the answer only once the puzzle is solved, a round's ears only
+  once it has begun, and the round that ruled a deal out only once that's over. Two puzzles at one
+  table agree on all of these, and on the deals in play, for as long as their ears agree.
+- That doesn't stop you from guessing by other signs. The number of rounds is public, and a table's
+  list is sorted by rounds and then by cards, so solved tiles can narrow down their neighbors.
 - A tile's line names a deal exactly when one is left, and it's the true one. Otherwise it gives the
-  round that's being played, unless there's no cross, finished round, slip or hint, and then there's
-  no line. Putting that in words, and handing a tile the right record, are only tested.
-- Crossing out, rubbing out and inverting change just the crosses that they should.
-- A check finishes a round exactly when there are crosses, and they're on just the deals that don't
-  fit the ears. So it never passes with the true deal crossed out. Those deals then go, and no
-  others, and the next round begins with no crosses. A check that fails counts the missed and the
-  mistaken deals correctly.
-- A wrong check is a slip, and a blank one isn't. The number of stars follows from whether the puzzle
-  is solved, and whether a slip or a hint was noted.
-- The deal that a hint says to cross out really conflicts with the ear that it names, and is never
-  the true deal. That ear is the first to conflict, and its owner is at the table. A deal that a hint
-  says to bring back really fits every ear.
-- The lookalikes that an explanation is given are just the other deals in play with that number, once
-  each. There are none exactly when that ear would twitch.
-- Each of a hint's piles has just the deals that give its number, and no deal is left out. None is
-  empty or repeated, and a pile has one deal exactly when that deal would make the ear twitch.
-- The ending's doubts are just the other deals that fitted a player's number, with the round that
-  ruled each out, earliest first. The round in which a player knew is that of their first twitch.
-- Each deal's cards are among the grid's rows and columns, which are in order and never repeated.
-- A move is saved if it was made from the place that's saved, and otherwise changes nothing. The
-  record then gives back the place that it led to, and its best stars never fall. Saying where a tab
-  moved from, and getting records to and from the browser's storage, are only tested.
-- A press can begin a drag exactly when it's with the main button, and isn't a finger's. Handing
-  that rule the browser's event is only tested, and with no held button but the main one.
+  round that you're on, or nothing if there's no cross, finished round, slip or hint.
+
+**Hints and the ending**
+
+- A deal that a hint says to cross out is never the true one. It conflicts with the ear that the
+  hint names, which is the first at the table to conflict. A deal that a hint says to bring back
+  fits every ear.
+- An explanation's lookalikes are just the other deals in play with that number, once each. There
+  are none exactly when that ear would twitch.
+- **See as** puts each deal in the one pile for its number, and no pile is empty. A deal is alone in
+  its pile exactly when it would make that ear twitch.
+- The ending lists just the other deals that fitted each player's number, with the round that ruled
+  each out, earliest first. The round in which a player knew is that of their first twitch.
 
 ## What the compiler checks
 
 A puzzle's true deal and its rounds are private, and package.stet lets only the rules read them. So a
-view that reads the answer, a later round or the deals that this round rules out doesn't compile.
-Nor does one that makes, resumes or checks an attempt of its own. The exceptions are a hint's
-explanation and the ending, and it's only tested that those wait their turn. A tile may ask for the
-saved attempt, by the same function as the game, and can't check or save it. Nothing stops a view
-from working the answer out for itself, as the solver can.
+view doesn't compile if it directly reads the answer, a later round or the deals that this round
+rules out, or directly makes, resumes or checks an attempt.
+
+There are ways around that. A hint's explanation and the ending may read ahead, and it's only tested
+that they wait their turn. Any view can start a `game` of its own, and a tile can ask for a saved
+attempt, so either could get the answer by passing a solved puzzle's name. And a view could work the
+answer out for itself, as the solver can.
 
 ## What's checked as it runs
 
