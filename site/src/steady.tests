@@ -1,4 +1,5 @@
 // Making or rubbing out a cross never moves the grid.
+import random
 import test_tabs { BoundingBox, BrowserTab, css, open_blank_tab, open_tab }
 import ./playing { cell, cells_that_are, click_cells }
 
@@ -57,4 +58,89 @@ test "the tenth cross leaves the grid where it was, and so does rubbing it out" 
   expect cells_that_are(tab, "crossed") == first_row + third_row
   drag_steadily(tab, third_row.reversed(), above: 10.0)
   expect cells_that_are(tab, "crossed") == first_row
+}
+
+// Where the grid is and how long the page is, at every sixth width. A digit is wider than that.
+fn layouts(tab: BrowserTab) -> List<(Int, List<BoundingBox>)> {
+  List.filled_by(140, at => {
+    width = 320 + 6 * at
+    tab.resize(width, 800)
+    (width, tab.bounding_boxes(css(".app, .pad, .cells")))
+  })
+}
+
+test "at no width do the crosses change the page's layout" {
+  set_time_limit(300s)
+  tab = open_tab("/?case={each("the-long-silence", "three-at-the-table")}")
+
+  // This leaves one cross, with a verdict and an explanation of it, and then crosses out the rest.
+  tab.press_in(cell("2 & 3"), "space")
+  for key in ["n", "e"] { tab.press(key) }
+  expect tab.count(css(".verdict.wrong, .nudge")) == 2
+  before = layouts(tab)
+  for key in ["space", "i"] { tab.press(key) }
+  expect tab.count(css(".verdict.wrong, .nudge, .cell.open")) == 0
+  for at, after in layouts(tab) { expect after == before[at] }
+}
+
+// Every way to make or rub out a cross.
+type Way = click | drag | space | invert | undo | redo | undo_button | other_tab | unsaved
+
+fn change_a_cross(tab: BrowserTab, other: BrowserTab, way: Way) {
+  match way {
+    :click => tab.click(cell("4 & 4"))
+    :drag => drag_steadily(tab, ["3 & 4", "4 & 4"])
+    :space => tab.press("space")
+    :invert => tab.press("i")
+    :undo => tab.press("ctrl+z")
+    :redo => tab.press("ctrl+shift+z")
+    :undo_button => tab.click("Undo")
+    :other_tab => other.press("i")
+    :unsaved => {
+      tab.set_storage_full(true)
+      tab.press("i")
+      tab.set_storage_full(false)
+    }
+  }
+}
+
+// A step scrolls to what it works on, which would move the grid before the cross does.
+fn bring_into_reach(tab: BrowserTab, way: Way) {
+  match way {
+    :click => tab.hover(cell("4 & 4"))
+    :drag => for label in ["4 & 4", "3 & 4"] { tab.hover(cell(label)) }
+    :undo_button => tab.hover("Undo")
+    else => {}
+  }
+}
+
+test "no way of changing a cross moves the grid, in drawn windows, with drawn hints and scrolling" {
+  set_time_limit(300s)
+  name = each("two-quiet-ears", "the-long-silence", "lynx-knows")
+  var rng = random.new(name.size)
+  for way in Way.all {
+    for is_at_bottom in [true, false] {
+      browser = "{way.name} {is_at_bottom}"
+      (tab, other) =
+        (open_tab("/?case={name}", browser: browser), open_tab("/?case={name}", browser: browser))
+
+      tab.resize(320 + rng.below(1100), 400 + rng.below(500))
+
+      // This leaves something to undo and something to redo.
+      tab.focus(cell("2 & 3"))
+      for key in ["space", "i", "ctrl+z"] { tab.press(key) }
+      for key in ["n", "e", "h"] {
+        if rng.below(3) > 0 { tab.press(key) }
+      }
+
+      scroll_to_the_bottom(tab)
+      if not is_at_bottom { tab.scroll_by(css(".cells"), 0.0, -F64(rng.below(300))) }
+      bring_into_reach(tab, way)
+      (grid, tally) = (grid_box(tab), tab.texts(css(".tally")))
+      change_a_cross(tab, other, way)
+      expect tab.texts(css(".tally")) != tally
+      expect (way, grid_box(tab)) == (way, grid)
+      for done in [tab, other] { done.close() }
+    }
+  }
 }
