@@ -45,6 +45,7 @@ It's written in Stet, whose pages are experimental. It has only been tried in Ch
    if, in some round, a deal in play disagrees with that ear and with neither of the others.
 7. A tile agrees with the puzzle that it opens.
 8. Looking at a list changes nothing that's saved, and costs no star.
+9. Making or rubbing out a cross never moves the grid, in any window, however it's scrolled.
 
 The first three are the brief's. Where it was silent, these were also decided:
 
@@ -67,6 +68,8 @@ The first three are the brief's. Where it was silent, these were also decided:
   untouched once more, so its tile keeps its stars, and hides the deal and the later ears.
 - Tiles outlast a reload, but the table that's set in New deal doesn't, since choosing one saves
   nothing.
+- A cross takes away a verdict or an explanation, but its room stays until the round is over, or
+  until the next one takes its place.
 - A thread passes behind the grid's numbers, and behind the facts' names on a small grid.
 - Your place and your best stars in each puzzle are kept in the browser. Two tabs on one puzzle show
   the same game. If a tab has missed a save, its next move is dropped, and it catches up. A
@@ -173,6 +176,9 @@ answer out for itself, as the solver can.
 - Undo, saving, and that each kind of hint costs a star. Generated mixes of moves and reloads are
   compared with a model, on the first case, in one tab and in two.
 - That a damaged record leaves the others alone, on generated JSON.
+- Rule 9. Two cases have the same layout with one cross as with all, at every sixth width from 320
+  to 1,154 pixels. In three, a cross is changed in each of nine ways, in 54 drawn windows that are
+  scrolled, with drawn hints and verdicts.
 - That a drag marks the same cells at any speed, along each straight line of one grid.
 - That Tab reaches every tooltip, and that no highlight in grid.css replaces the focus ring.
 - The wording, the threads, and the handling of the mouse, touch and keys, by examples worked by hand.

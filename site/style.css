@@ -65,6 +65,10 @@ h2, h3 { font-family: var(--font-heading); }
   .table > section { position: sticky; top: 1rem; }
 }
 
+/* A cross mustn't change the size of anything. Even below the grid, that would move a page that's
+   scrolled. So where a cross changes some words, these unseen ones keep the room. */
+[data-room]::before { content: attr(data-room); visibility: hidden; }
+
 .lost { max-width: 30rem; margin: 20vh auto; text-align: center; }
 
 dialog.panel { width: min(56rem, 100vw - 1.2rem); max-width: none; background: #162c26; color: var(--cream); }

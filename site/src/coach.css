@@ -19,7 +19,10 @@ p { margin: 0; font-size: 0.925rem; line-height: 1.4; }
 .three button { flex: 1; }
 
 [role="status"]:empty { margin-top: -0.55rem; }
-.nudge { padding: 0.6rem 0.8rem; border: 1px solid #f3c55b77; border-radius: 10px; background: #f3c55b17; }
+.nudge, .nudge-room { padding: 0.6rem 0.8rem; border: 1px solid #f3c55b77; border-radius: 10px; background: #f3c55b17; }
+/* An explanation's room takes its row, and so does the aside that comes back when it goes. */
+[role="status"], .nudge-room, .nudge-room + .aside { grid-area: 2 / 1; }
+.nudge-room { visibility: hidden; }
 
 h4 { margin: 0 0 0.3rem; color: var(--mist); font-size: 0.8rem; font-weight: 600; }
 ul { display: flex; flex-wrap: wrap; gap: 0.3rem; margin: 0; padding: 0; list-style: none; }

@@ -22,8 +22,11 @@ pub view Coach(game: game, is_guided: Bool) {
       <button class="small" on.click={game.ask_for_nudge()}>"Explain a deal"</button>
     </div>
     <div role="status">
-      if game.nudge is some(nudge) { <p class="nudge">{wording.nudge(nudge, game.attempt)}</p> }
+      if game.nudge is not none { <p class="nudge">{game.nudge_words}</p> }
     </div>
+    if game.nudge is none and not game.nudge_words.is_empty() {
+      <p class="nudge-room" data-room={game.nudge_words}></p>
+    }
     if game.lens is some(player) {
       if not is_guided { <Reading game={game} player={player}/> }
       <Piles game={game} player={player}/>

@@ -7,6 +7,7 @@ import ./hints { Nudge }
 import ./knowledge { Player }
 import ./progress
 import ./puzzle { Puzzle }
+import ./wording
 
 pub helper game(name: Text, puzzle: Puzzle) {
   // This follows what's saved, so every tab has the same one.
@@ -21,6 +22,10 @@ pub helper game(name: Text, puzzle: Puzzle) {
   // These two are about the crosses as they were, so they're dropped as soon as one changes.
   pub var verdict: Verdict? = none
   pub var nudge: Nudge? = none
+
+  // Their words outlast them until the round is over, so that the page can keep their room.
+  pub var verdict_words = ""
+  pub var nudge_words = ""
 
   // The player whose view of the grid is shown.
   pub var lens: Player? = none
@@ -69,12 +74,15 @@ pub helper game(name: Text, puzzle: Puzzle) {
 
   pub fn check() {
     var moved = copy @attempt
-    @verdict = moved.check()
-    if @verdict == :right {
+    given = moved.check()
+    if given == :right {
       @nudge = none
       @history.clear()
+      forget_words()
     }
 
+    @verdict = given
+    @verdict_words = wording.verdict(given, moved)
     if moved.is_solved() { @lens = none }
     save(moved)
   }
@@ -87,13 +95,16 @@ pub helper game(name: Text, puzzle: Puzzle) {
   pub fn ask_for_nudge() {
     now = copy @attempt
     if now.is_solved() { return }
-    @nudge = hints.nudge(now)
+    given = hints.nudge(now)
+    @nudge = given
+    @nudge_words = wording.nudge(given, now)
     @pointed = none
     note_hint()
   }
 
   pub fn start_over() {
     @history.clear()
+    forget_words()
     save_marks(Attempt(puzzle))
   }
 
@@ -129,6 +140,11 @@ pub helper game(name: Text, puzzle: Puzzle) {
     save(moved)
   }
 
+  fn forget_words() {
+    @verdict_words = ""
+    @nudge_words = ""
+  }
+
   fn save_marks(moved: Attempt) {
     @verdict = none
     @nudge = none
@@ -145,6 +161,7 @@ pub helper game(name: Text, puzzle: Puzzle) {
   // After another tab's move, Undo would erase its work, and the verdict and nudge may be untrue.
   fn catch_up() {
     if @attempt == @as_left { return }
+    if @attempt.rounds_done != @as_left.rounds_done { forget_words() }
     @as_left = @attempt
     @history.clear()
     @verdict = none

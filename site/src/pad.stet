@@ -6,18 +6,27 @@ import ./rounds { Rounds }
 import ./wording
 
 pub view Pad(game: game) {
+  live is_verdict_gone = game.verdict is none and not game.attempt.is_solved()
+
   <section class="pad light" aria-label="Your notes">
     <Rounds attempt={game.attempt}/>
     <header>
       <p class="deck">{wording.deck(game.attempt.puzzle.setup.deck)}</p>
-      <p class="tally">{wording.tally(game.attempt)}</p>
+      <p class="tally" data-room={wording.tally(game.attempt, game.attempt.standing().size)}>
+        <span>{wording.tally(game.attempt, game.attempt.crossed.size)}</span>
+      </p>
     </header>
     <Grid game={game}/>
-    <p class="verdict" class.wrong={game.verdict is some(:wrong(_, _))} role="status">
+    <p
+      class="verdict"
+      class.wrong={game.verdict is some(:wrong(_, _))}
+      role="status"
+      data-room={if @is_verdict_gone { game.verdict_words }}
+    >
       if game.attempt.is_solved() {
         "Each number is the round that ruled a deal out."
-      } else if game.verdict is some(verdict) {
-        {wording.verdict(verdict, game.attempt)}
+      } else if game.verdict is not none {
+        {game.verdict_words}
       }
     </p>
     if not game.attempt.is_solved() { <Tools game={game}/> }

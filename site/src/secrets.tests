@@ -9,7 +9,8 @@ with test_tabs
 // A test can't list an element's attributes, so these are the ones that could make a difference.
 const attributes =
   "id class style title hidden disabled tabindex role href d transform fill opacity "
-    + "aria-label aria-pressed aria-disabled aria-current aria-hidden data-tip data-deal data-lens"
+    + "aria-label aria-pressed aria-disabled aria-current aria-hidden data-tip data-deal data-lens "
+    + "data-room"
 
 // A line for each attribute of this element and of everything in it.
 fn markup(tab: BrowserTab, selector: Str, names: [Str], place: Str = "") -> List<Text> {

@@ -54,6 +54,9 @@ test "the tenth cross leaves the grid where it was, and so does rubbing it out" 
   first_row = List.filled_by(9, at => "1 & {at + 1}")
   third_row = List.filled_by(7, at => "3 & {at + 3}")
   click_cells(tab, first_row)
+
+  // In the narrower window, row 3 is out of sight until the pointer is brought to it.
+  tab.hover(cell("3 & 3"))
   drag_steadily(tab, third_row, above: 10.0)
   expect cells_that_are(tab, "crossed") == first_row + third_row
   drag_steadily(tab, third_row.reversed(), above: 10.0)

@@ -13,10 +13,9 @@ pub fn contest(briefing: Briefing) -> Text {
   briefing.players().map(player => "the {briefing.fact(player).noun}").join(" against ")
 }
 
-pub fn tally(attempt: Attempt) -> Text {
-  standing = attempt.standing().size
+pub fn tally(attempt: Attempt, crossed_count: Int) -> Text {
   if attempt.is_solved() { return "One deal is left." }
-  "{attempt.crossed.size} of {standing} crossed out"
+  "{crossed_count} of {attempt.standing().size} crossed out"
 }
 
 pub fn status(attempt: Attempt) -> Text? {
