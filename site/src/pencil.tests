@@ -171,6 +171,28 @@ test "a quick drag that overshoots the grid crosses out all that it passed, and 
   expect cells_that_are(tab, "crossed") == ["1 & 2", "1 & 6", "2 & 6", "3 & 6"]
 }
 
+// Goes up from 1 & 1 to 15 pixels above the grid, along to above 1 & 3, and down to 4 & 3.
+fn go_out_and_back_in(tab: BrowserTab) {
+  size = tab.bounding_box(css(".cells")).width / 6.0
+  for (x, y) in [(0.5 * size, -15.0), (2.5 * size, -15.0), (2.5 * size, 3.5 * size)] {
+    // Only a drag can point outside its target, so this measures from the whole page.
+    (page, grid) = (tab.bounding_box(css(".app")), tab.bounding_box(css(".cells")))
+    tab.point_at(css(".app"), grid.x - page.x + x, grid.y - page.y + y)
+  }
+}
+
+test "a quick drag back into the grid crosses out the deals on its way in" {
+  tab = open_tab("/?case=full-house")
+  tab.hover(cell("1 & 1"))
+  go_out_and_back_in(tab)
+  expect cells_that_are(tab, "crossed").is_empty()
+
+  drag_over(tab, ["1 & 1"])
+  go_out_and_back_in(tab)
+  tab.pointer_up()
+  expect cells_that_are(tab, "crossed") == ["1 & 1", "1 & 3", "2 & 3", "3 & 3", "4 & 3"]
+}
+
 test "a click that wobbles inside its cell is still a click" {
   tab = open_tab("/")
   drag_over(tab, ["2 & 3"])
