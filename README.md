@@ -46,6 +46,7 @@ It's written in Stet, whose pages are experimental. It has only been tried in Ch
 7. A tile agrees with the puzzle that it opens.
 8. Looking at a list changes nothing that's saved, and costs no star.
 9. Making or rubbing out a cross never moves the grid, in any window, however it's scrolled.
+10. A drag marks just the deals that it goes over, at any speed.
 
 The first three are the brief's. Where it was silent, these were also decided:
 
@@ -68,6 +69,8 @@ The first three are the brief's. Where it was silent, these were also decided:
   untouched once more, so its tile keeps its stars, and hides the deal and the later ears.
 - Tiles outlast a reload, but the table that's set in New deal doesn't, since choosing one saves
   nothing.
+- Each move of a drag is taken as a straight line, wherever it starts and ends. A press becomes a
+  drag when it leaves its cell, so that deal is marked even if the drag meets no other.
 - A cross takes away a verdict or an explanation, but its room stays until the round is over, or
   until the next one takes its place.
 - A thread passes behind the grid's numbers, and behind the facts' names on a small grid.
@@ -179,7 +182,8 @@ answer out for itself, as the solver can.
 - Rule 9. Two cases have the same layout with one cross as with all, at every sixth width from 320
   to 1,154 pixels. In three, a cross is changed in each of nine ways, in 54 drawn windows that are
   scrolled, with drawn hints and verdicts.
-- That a drag marks the same cells at any speed, along each straight line of one grid.
+- Rule 10, along each straight line of one grid, and along 48 drawn paths in and out of two grids,
+  at two speeds. A path that's within a pixel of a cell's edge may go either way, so none is drawn.
 - That Tab reaches every tooltip, and that no highlight in grid.css replaces the focus ring.
 - The wording, the threads, and the handling of the mouse, touch and keys, by examples worked by hand.
   A test can't read pixels, so it only checks the markup and the styles that hide a thread behind a

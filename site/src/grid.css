@@ -47,7 +47,7 @@
   grid-auto-rows: var(--cell);
 }
 
-.cell, .void { margin: calc(var(--cell) * 0.025); border-radius: calc(var(--cell) * 0.11); }
+.cell, .void { margin: calc(var(--cell) * var(--cell-margin)); border-radius: calc(var(--cell) * var(--cell-radius)); }
 .void { background: radial-gradient(circle, var(--rule) 1.5px, transparent 2px); }
 
 .cell {

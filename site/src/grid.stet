@@ -4,7 +4,7 @@ import ./game { game }
 import ./hints
 import ./knowledge { Player }
 import ./pencil { cell_id, pencil }
-import ./stroke { Spot }
+import ./stroke
 import ./threads { Threads, hue_of }
 
 type Standing = open | crossed | gone | found
@@ -16,13 +16,6 @@ pub view Grid(game: game) {
   live columns = @deck.fox_cards()
   live lit: Deal? = game.attempt.answer() else game.pointed
 
-  fn spot_of(pointer: PointerEvent) -> Spot {
-    Spot {
-      hare: F64(@rows[0]) - 0.5 + F64(@rows.size) * pointer.y / pointer.height,
-      fox: F64(@columns[0]) - 0.5 + F64(@columns.size) * pointer.x / pointer.width,
-    }
-  }
-
   <div
     class="board"
     class.roomy={@columns.size <= 4}
@@ -32,6 +25,8 @@ pub view Grid(game: game) {
     data-lens={game.lens?.name}
     style.--rows={@rows.size}
     style.--columns={@columns.size}
+    style.--cell-margin={stroke.cell_margin}
+    style.--cell-radius={stroke.cell_radius}
   >
     <Axis player={:fox} cards={@columns} lit={@lit?.fox}/>
     <Axis player={:hare} cards={@rows} lit={@lit?.hare}/>
@@ -40,8 +35,7 @@ pub view Grid(game: game) {
       role="group"
       aria-label="Possible deals"
       on.keydown={@hand.steer(event)}
-      on.pointermove={@hand.move_to(spot_of(event))}
-      on.pointerleave={@hand.leave_at(spot_of(event))}
+      on.pointerleave={game.point_at(none)}
     >
       for hare in @rows {
         for fox in @columns {
@@ -105,7 +99,7 @@ view Cell(game: game, hand: pencil, deal: Deal) {
     tabindex={if deal == hand.tab_stop { 0 } else { -1 }}
     on.click={hand.click(deal, event)}
     on.pointerdown={if @is_in_play { hand.press(deal, event) }}
-    on.pointerenter={hand.enter(deal)}
+    on.pointerenter={game.point_at(deal)}
     on.focus={hand.focus(deal)}
     on.blur={game.point_at(none)}
   >

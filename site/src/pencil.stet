@@ -1,15 +1,17 @@
 // The pointer and the arrow keys, as they move over the grid.
+import browser
+import page
 import ./cursor
 import ./deals { Deal }
 import ./game { game }
-import ./stroke { Spot, Stroke, is_on_the_way }
+import ./stroke { Spot, Stroke, is_in_cell, is_on_the_way }
 
 pub fn cell_id(deal: Deal) -> HtmlName { "deal-{deal.hare}-{deal.fox}" }
 
 pub helper pencil(game: game) {
   var stroke: Stroke? = none
   var has_dragged = false
-  var last_spot: Spot? = none
+  var last_spot = Spot { hare: 0.0, fox: 0.0 }
   var last_focused: Deal? = none
 
   // The Tab key stops at only this cell.
@@ -20,37 +22,40 @@ pub helper pencil(game: game) {
 
   pub fn press(deal: Deal, event: PointerEvent) {
     @has_dragged = false
-    @last_spot = Spot {
-      hare: F64(deal.hare) - 0.5 + event.y / event.height,
-      fox: F64(deal.fox) - 0.5 + event.x / event.width,
-    }
-
-    if Stroke.begin(deal, game.attempt.crossed.has(deal), event) is some(begun) { @stroke = begun }
+    @stroke = Stroke.begin(deal, game.attempt.crossed.has(deal), event) else return
+    @last_spot = spot_at(event.client_x, event.client_y)
   }
 
-  pub fn enter(deal: Deal) {
-    game.point_at(deal)
-    drag_over([deal])
+  // A drag is followed wherever it goes, since a move may pass over the grid without beginning or
+  // ending there. A page that's scrolled under a resting pointer sends only "pointerover".
+  task follow {
+    run while @stroke is not none
+
+    window.on_pointermove(event => move_to(event.pointer_id, event.client_x, event.client_y))
+    window.on_pointerover(event => move_to(event.pointer_id, event.client_x, event.client_y))
   }
 
   // The browser reports the pointer once a frame, so a quick drag passes cells that it never
-  // enters.
-  pub fn move_to(spot: Spot) {
-    from = replace(edit @last_spot, spot) else return
-    drag_over(game.attempt.standing().filter(deal => is_on_the_way(deal, from, spot)))
-  }
-
-  pub fn leave_at(spot: Spot) {
-    move_to(spot)
-    @last_spot = none
-    game.point_at(none)
-  }
-
-  fn drag_over(deals: [Deal]) {
+  // enters. Until it leaves its first cell, it may still be a click.
+  fn move_to(pointer: Int, x: F64, y: F64) {
     held = @stroke else return
-    if deals.all(deal => deal == held.start) { return }
-    game.mark([held.start] + deals, held.is_crossing, continues: @has_dragged)
+    if pointer != held.pointer { return }
+    spot = spot_at(x, y)
+    from = replace(edit @last_spot, spot)
+    if not @has_dragged and is_in_cell(held.start, spot) { return }
+    passed = game.attempt.standing().filter(deal => is_on_the_way(deal, from, spot))
+    game.mark([held.start] + passed, held.is_crossing, continues: @has_dragged)
     @has_dragged = true
+  }
+
+  fn spot_at(x: F64, y: F64) -> Spot {
+    grid = page.rect(".cells") else panic("there's no grid")
+    deck = game.attempt.puzzle.setup.deck
+    (rows, columns) = (deck.hare_cards(), deck.fox_cards())
+    Spot {
+      hare: F64(rows[0]) - 0.5 + F64(rows.size) * (y - grid.y) / grid.height,
+      fox: F64(columns[0]) - 0.5 + F64(columns.size) * (x - grid.x) / grid.width,
+    }
   }
 
   // A drag that ends where it began is followed by a click, which mustn't undo its first cross. A

@@ -1,4 +1,4 @@
-import test_tabs { BrowserTab, css, open_blank_tab, open_tab }
+import test_tabs { BrowserTab, css, open_blank_tab, open_tab, wait }
 import ./deals { Deck }
 import ./playing { cell, cells_that_are, click_cells, finish_first_round, solve_first_case }
 
@@ -191,6 +191,34 @@ test "a quick drag back into the grid crosses out the deals on its way in" {
   go_out_and_back_in(tab)
   tab.pointer_up()
   expect cells_that_are(tab, "crossed") == ["1 & 1", "1 & 3", "2 & 3", "3 & 3", "4 & 3"]
+}
+
+test "a quick drag that only clips a corner marks that deal, as a slow one does" {
+  tab = open_tab("/?case=full-house")
+  size = tab.bounding_box(css(".cells")).width / 6.0
+  tab.point_at(css(".cells"), 0.7 * size, 0.5 * size)
+  tab.pointer_down()
+  tab.point_at(css(".cells"), 1.7 * size, 1.5 * size)
+  tab.pointer_up()
+  expect cells_that_are(tab, "crossed") == ["1 & 1", "1 & 2", "2 & 2"]
+}
+
+test "a drag that goes straight off the grid marks the one deal that it went over" {
+  tab = open_tab("/")
+  drag_over(tab, ["1 & 1"])
+  tab.hover(css("h1"))
+  tab.pointer_up()
+  expect cells_that_are(tab, "crossed") == ["1 & 1"]
+}
+
+test "a drag marks the deals that are scrolled under it" {
+  tab = open_tab("/?case=full-house")
+  tab.resize(800, 700)
+  drag_over(tab, ["1 & 2"])
+  tab.scroll_by(cell("1 & 2"), 0.0, 2.0 * tab.bounding_box(css(".cells")).height / 6.0)
+  wait(1s)
+  tab.pointer_up()
+  expect cells_that_are(tab, "crossed") == ["1 & 2", "2 & 2", "3 & 2"]
 }
 
 test "a click that wobbles inside its cell is still a click" {
