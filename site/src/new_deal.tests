@@ -1,5 +1,5 @@
 import test_tabs { css, open_tab, role }
-import ./playing { cells_that_are, play_to_the_end }
+import ./playing { cells_that_are, play_to_the_end, puzzle_named }
 
 with test_tabs
 
@@ -69,6 +69,45 @@ test "a chance deal is never one that has been begun, and the page says when non
   expect not tab.has_text(role(:dialog), "Well done!")
   tab.click("Long 5 rounds or more")
   expect tab.is_visible("A fresh deal")
+}
+
+// The cases with five rounds or more and no Lynx, with Hare's and Fox's facts swapped.
+const long_cases_reseated: List<Text> = [
+  "sum.last_digit.hare_no_higher.2.6.9", "score.product.anything.1.6.5",
+  "sum.multiple.hare_no_higher.1.9.6", "product.sum.hare_no_higher.1.9.8",
+]
+
+test "chance has 39 long deals for two, none of them a case or an earlier one in other seats" {
+  set_time_limit(300s)
+  tab = open_tab("/")
+  var dealt = List<Text>()
+  for count in 0..39 {
+    if count == 20 { tab.reload() }
+    tab.click("New deal")
+    tab.click("Long 5 rounds or more")
+    name = copy tab.address().cut('=').1 else panic("the address names no puzzle")
+    parts = name.split('.').list()
+    swapped = ([parts[1], parts[0]] + parts[2..]).join(".")
+    expect tab.is_visible("A fresh deal") and not long_cases_reseated.has(name)
+    expect not dealt.has(name) and not dealt.has(swapped)
+    dealt.push(name)
+    tab.press_in(css(".cell[tabindex='0']"), "space")
+  }
+
+  tab.click("New deal")
+  tab.click("Long 5 rounds or more")
+  expect tab.is_visible("There are no new long puzzles left to deal you. Well done!")
+}
+
+test "a case in other seats is a fresh deal, with its own place and stars" {
+  set_time_limit(120s)
+  name = "product.sum.hare_no_higher.1.9.8"
+  tab = open_tab("/?case={name}")
+  expect tab.is_visible("A fresh deal") and tab.is_visible("Round 1 of 9")
+  play_to_the_end(tab, puzzle_named(name))
+  expect cells_that_are(tab, "found") == ["2 & 8"] and tab.count(css(".awards .won")) == 3
+  tab.click("Cases")
+  expect tab.count(css(".tile")) == 15 and tab.count(css(".tile .won, .tile .line")) == 0
 }
 
 test "the switch starts off, and decides whether a chance deal has Lynx" {
