@@ -1,0 +1,101 @@
+// A chance deal is never a case, the puzzle on the screen or one that's been begun, in any seating.
+// Each test begins all the puzzles but one, so that chance has to show what it counts as new.
+import random
+import test_tabs { BrowserTab, css, open_tab }
+import ./cases
+import ./dealer { Length }
+import ./deals { Deal, Deck }
+import ./facts { Fact }
+import ./links
+import ./playing { click_cells, puzzle_named }
+import ./puzzle { Puzzle }
+
+with test_tabs
+
+// What makes two puzzles the same: the deck, the true deal, and which facts are told to anyone.
+data Identity { deck: Deck, truth: Deal, facts: List<Fact> }
+
+fn identity(puzzle: Puzzle) -> Identity {
+  told = puzzle.setup.briefing
+  Identity {
+    deck: puzzle.setup.deck,
+    truth: puzzle.truth,
+    facts: Fact.all.filter(fact => told.hare == fact or told.fox == fact or told.lynx == fact),
+  }
+}
+
+// The links to each puzzle of this length that the dealer has, unless it's the same as a case.
+fn seatings_by_puzzle(length: Length, has_lynx: Bool) -> Map<Identity, List<Text>> {
+  var found = Map<Identity, List<Text>>()
+  _ = dealer.surprise(length, has_lynx, 0, (puzzle, at) => {
+    found.get_or_insert(identity(puzzle), []).push(links.name_at(puzzle, at))
+    false
+  })
+
+  for case in cases.all { _ = found.swap_remove(identity(case.puzzle)) }
+  found
+}
+
+// Saves a record for one drawn seating of each puzzle, as an earlier version of the page would
+// have.
+fn begin_all_but(tab: BrowserTab, seatings: Map<Identity, List<Text>>, spared: Identity) {
+  var rng = random.new(1), records = List<Text>()
+  for puzzle, names in seatings {
+    if puzzle != spared { records.push(`"` + names[rng.below(names.size)] + `": {}`) }
+  }
+
+  tab.store(:local, "twitching-ear", `{"records": {` + records.join(", ") + "}}")
+}
+
+// Returns the link that's dealt, or none if the page says that there's none left.
+fn take_a_chance(tab: BrowserTab, length: Length, has_lynx: Bool) -> Text? {
+  tab.click("New deal")
+  if tab.is_checked("Lynx joins the table") != has_lynx { tab.click("Lynx joins the table") }
+  tab.click("{length.title} {length.rounds}")
+  if tab.count(css("dialog")) == 0 { return copy tab.address().cut('=').1 }
+  expect tab.has_text(css("dialog"), "There are no new {length.name} puzzles")
+  tab.click("Close")
+  none
+}
+
+test "chance deals the one puzzle that's new, in each of its seatings, until it's on the screen" {
+  set_time_limit(300s)
+  (length, has_lynx) =
+    each((Length.short, false), (Length.medium, false), (Length.long, false), (Length.long, true))
+
+  seatings = seatings_by_puzzle(length, has_lynx)
+  var rng = random.new(Int(length))
+  spared = seatings.keys()[rng.below(seatings.size)]
+  names = seatings.get(spared) else panic("it was just drawn")
+  expect names.size == (if has_lynx { 6 } else { 2 })
+
+  tab = open_tab("/")
+  begin_all_but(tab, seatings, spared)
+  var dealt = Set<Text>()
+  for _ in 0..60 {
+    name = take_a_chance(tab, length, has_lynx) else panic("a new puzzle wasn't dealt")
+    expect names.has(name)
+    if not dealt.has(name) { expect take_a_chance(tab, length, has_lynx) is none }
+    dealt.add(name)
+    if dealt.size == names.size { break }
+    tab.back()
+  }
+
+  expect dealt.size == names.size
+}
+
+test "one cross keeps all six seatings of a puzzle with Lynx from being dealt, and so does a case" {
+  set_time_limit(300s)
+  name = "sum.product.score.anything.1.4.3"
+  (begun, seatings) = (identity(puzzle_named(name)), seatings_by_puzzle(:long, true))
+  expect seatings.get(begun) is some(names) and names.has("score.sum.product.anything.1.4.3")
+
+  // No seating of case 15 is given a record.
+  expect not seatings.has(identity(puzzle_named("multiple.sum.lower.hare_no_higher.1.7.7")))
+
+  tab = open_tab("/?case={name}")
+  begin_all_but(tab, seatings, begun)
+  click_cells(tab, ["1 & 1"])
+  tab.visit("/")
+  expect take_a_chance(tab, :long, true) is none
+}
