@@ -47,6 +47,9 @@ It's written in Stet, whose pages are experimental. It has only been tried in Ch
 8. Looking at a list changes nothing that's saved, and costs no star.
 9. Making or rubbing out a cross never moves the grid, in any window, however it's scrolled.
 10. A drag marks just the deals that it goes over, at any speed.
+11. A chance deal is never a case, the puzzle on the screen or one that you've begun, in any seating.
+    Two puzzles are the same if they have the same lowest card, highest card, house rule, true deal
+    and facts, whoever is told which. Each seating still has its own link, tile, place and stars.
 
 The first three are the brief's. Where it was silent, these were also decided:
 
@@ -96,6 +99,8 @@ each fact and house rule.
 - Rule 6 holds. A deal makes a puzzle exactly when the ears single it out and, if Lynx is there, all
   three count. A table's list has every such deal, and no other.
 - Every deal has a row and a column in the grid. Those are in order, and never repeated.
+- A table's seatings are all the ways to tell its facts, and no others, and two puzzles count as the
+  same just as rule 11 says. That chance then keeps to that rule is only tested.
 
 **Playing**
 
@@ -161,9 +166,11 @@ answer out for itself, as the solver can.
 - That links and saved stars keep their meaning. Each puzzle that a link can name, 11,024 without
   Lynx and 28,344 with her, is pinned by a checksum from a separate program, along with the name that
   its stars are saved under. That covers the order of a table's list.
-- That a chance deal has the right length and players, is new, and can be any such puzzle. Its speed
-  was only measured by hand, in Chromium: about 40 ms with Lynx, and 0.8 s to find that no long one
-  is left.
+- That a chance deal has the right length and players, and can be any such puzzle. Its speed was only
+  measured by hand, in Chromium: under 40 ms, and 0.5 s to find that no long one with Lynx is left.
+- Rule 11. With every puzzle but one begun in a drawn seating, chance has to deal that one, in each
+  of its seatings. All 39 long deals for two are dealt in turn. A puzzle has the same number in every
+  seating, which is checked at every table that chance deals from.
 - What the page shows in each round. All fifteen cases and twelve dealt puzzles are played through,
   and the ears, the history, the grid and each player's view are compared with a separate model of
   the players.

@@ -62,6 +62,16 @@ test "the tables that New deal offers with Lynx hide 25,140 puzzles" {
   expect tables.size == 24192 and tables.sum(setup => puzzles(setup).size) == 25140
 }
 
+// Chance relies on this to know a puzzle's links in its other seatings.
+test "every table that chance deals from has the same list in each of its seatings" {
+  set_time_limit(180s)
+  var lists = Map<(Deck, List<Int>), List<(Deal, Size)>>()
+  for setup in setups(false) + setups(true) {
+    listed = puzzles(setup).map(puzzle => (puzzle.truth, puzzle.round_count()))
+    expect lists.get_or_insert((setup.deck, facts_told(setup.briefing)), listed) == listed
+  }
+}
+
 // These counts come from a separate program, which passes over no table.
 test "a surprise can be any puzzle of its length" {
   set_time_limit(180s)

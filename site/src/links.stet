@@ -18,7 +18,16 @@ pub fn name_of(puzzle: Puzzle) -> Text {
 // cases, and then it goes by that case's name.
 pub fn name_at(puzzle: Puzzle, at: Int) -> Text {
   if cases.all.first_where(case => case.puzzle == puzzle) is some(case) { return case.name }
-  Setup { deck, briefing } = puzzle.setup
+  link(puzzle.setup.deck, puzzle.setup.briefing, at)
+}
+
+// The links to the puzzle at this position, in every seating. A table's list is the same in all of
+// them, so the position is too.
+pub fn in_every_seating(setup: Setup, at: Int) -> List<Text> {
+  setup.briefing.seatings().map(briefing => link(setup.deck, briefing, at))
+}
+
+fn link(deck: Deck, briefing: Briefing, at: Int) -> Text {
   fact_names = briefing.players().map(player => briefing.fact(player).name).join(".")
   "{fact_names}.{deck.pairing.name}.{deck.lowest}.{deck.highest}.{at + 1}"
 }

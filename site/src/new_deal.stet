@@ -7,7 +7,7 @@ import ./facts { Fact }
 import ./knowledge { Briefing, are_different }
 import ./links
 import ./progress
-import ./puzzle { Setup, highest_with_lynx }
+import ./puzzle { Puzzle, Setup, highest_with_lynx }
 import ./tile { Tile }
 
 // These outlast the dialog, so that someone can come back for a table's next puzzle.
@@ -37,7 +37,7 @@ pub view NewDeal(current: Str, on.pick) {
       length,
       @has_lynx,
       seed,
-      (found, at) => is_fresh(links.name_at(found, at), current),
+      (found, at) => is_fresh(found, at, current),
     ) else {
       kind = if @has_lynx { "puzzles with Lynx" } else { "puzzles" }
       @notice = "There are no new {length.name} {kind} left to deal you. Well done!"
@@ -83,9 +83,11 @@ pub view NewDeal(current: Str, on.pick) {
   </div>
 }
 
-// A surprise is never one of the cases, nor a puzzle that has been begun.
-fn is_fresh(name: Str, current: Str) -> Bool {
-  name != current and cases.position_of(name) is none and not progress.has_begun(name)
+// In no seating is a surprise one of the cases, the puzzle on the screen or one that's been begun.
+fn is_fresh(puzzle: Puzzle, at: Int, current: Str) -> Bool {
+  if cases.all.any(case => case.puzzle.is_same_as(puzzle)) { return false }
+  links.in_every_seating(puzzle.setup, at)
+    .all(name => name != current and not progress.has_begun(name))
 }
 
 view Choices() {
