@@ -7,7 +7,7 @@ joins them, with no card and a third fact.
 
     stet run --watch    # serves it at http://127.0.0.1:8080
     stet prove          # proves the rules
-    stet test           # runs the tests, some of them in Chromium
+    stet test --scripts # runs the tests, some of them in Chromium, and the script in test/
     stet release        # writes the site to site/dist, for any folder of any static host
 
 It's written in Stet, whose pages are experimental. It has only been tried in Chromium.
@@ -76,6 +76,7 @@ The first three are the brief's. Where it was silent, these were also decided:
   drag when it leaves its cell, so that deal is marked even if the drag meets no other.
 - A cross takes away a verdict or an explanation, but its room stays until the round is over, or
   until the next one takes its place.
+- In a high-contrast theme, the marked tile has the same colors as the others, and a thick edge.
 - A thread passes behind the grid's numbers, and behind the facts' names on a small grid.
 - Your place and your best stars in each puzzle are kept in the browser. Two tabs on one puzzle show
   the same game. If a tab has missed a save, its next move is dropped, and it catches up. A
@@ -191,6 +192,9 @@ answer out for itself, as the solver can.
   scrolled, with drawn hints and verdicts.
 - Rule 10, along each straight line of one grid, and along 48 drawn paths in and out of two grids,
   at two speeds. A path that's within a pixel of a cell's edge may go either way, so none is drawn.
+- That the words, stars and ears on each screen can be read in a light and a dark high-contrast
+  theme, and that the marked tile is as clear as the others. A Python script measures their colors in
+  Chromium's own two themes.
 - That Tab reaches every tooltip, and that no highlight in grid.css replaces the focus ring.
 - The wording, the threads, and the handling of the mouse, touch and keys, by examples worked by hand.
   A test can't read pixels, so it only checks the markup and the styles that hide a thread behind a

@@ -48,3 +48,8 @@ svg { width: 100%; height: 100%; }
   li { width: 1.85rem; height: 1.65rem; }
   .three li { width: 2.6rem; }
 }
+
+/* A high-contrast theme takes away the felt, but leaves a picture's colors, so this has its own. */
+@media (forced-colors: active) {
+  svg { border-radius: inherit; background: var(--felt); }
+}
