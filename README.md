@@ -18,6 +18,12 @@ It's written in Stet, whose pages are experimental. It has only been tried in Ch
 2. The number of rounds is public.
 3. Undo doesn't outlast a reload.
 4. No two-player dealt puzzle becomes a case, since that would rename it and orphan its stars.
+5. A table's list keeps its order, and untouched tiles may look alike.
+6. A half-done dealt puzzle is found by its address or its table.
+7. A crash or damaged storage may lose stars, unannounced.
+8. Playing again can win back stars.
+9. A tap both points at a deal and crosses it out.
+10. A browser's forced dark mode, unlike high contrast, isn't supported.
 
 ## How to play
 
