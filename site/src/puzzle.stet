@@ -52,9 +52,9 @@ pub fn Puzzle.round_count(self) -> Size { @rounds.size }
 // Changing the seats changes neither the crosses nor the answer, so it doesn't make another puzzle.
 pub fn Puzzle.is_same_as(self, other: Puzzle) -> Bool {
   claim result
-    == (@setup.deck == other.setup.deck
-      and @truth == other.truth
-      and every fact: Fact { @setup.briefing.tells(fact) == other.setup.briefing.tells(fact) })
+    == (@setup.deck == other.setup.deck and @truth == other.truth and every fact: Fact {
+      @setup.briefing.tells(fact) == other.setup.briefing.tells(fact)
+    })
 
   @setup.deck == other.setup.deck
     and @truth == other.truth
