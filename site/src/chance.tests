@@ -99,3 +99,42 @@ test "one cross keeps all six seatings of a puzzle with Lynx from being dealt, a
   tab.visit("/")
   expect take_a_chance(tab, :long, true) is none
 }
+
+test "opening a puzzle doesn't begin it, but a cross does, even if it's undone" {
+  set_time_limit(120s)
+  names = ["sum.product.hare_no_higher.1.9.4", "product.sum.hare_no_higher.1.9.4"]
+  seatings = seatings_by_puzzle(:long, false)
+  expect seatings.size == 39
+
+  tab = open_tab("/?case=the-tell")
+  begin_all_but(tab, seatings, identity(puzzle_named(names[0])))
+  for _ in 0..2 {
+    expect take_a_chance(tab, :long, false) is some(name) and names.has(name)
+    tab.back()
+  }
+
+  tab.visit("/?case={names[0]}")
+  click_cells(tab, ["1 & 1"])
+  tab.click("Undo")
+  expect tab.count(css(".cell.crossed")) == 0
+  tab.visit("/?case=the-tell")
+  tab.click("New deal")
+  tab.click("Long 5 rounds or more")
+  expect tab.is_visible("There are no new long puzzles left to deal you. Well done!")
+}
+
+test "a check with no crosses begins a puzzle too, though its tile looks untouched" {
+  set_time_limit(120s)
+  name = "sum.product.hare_no_higher.1.9.4"
+  tab = open_tab("/?case={name}")
+  begin_all_but(tab, seatings_by_puzzle(:long, false), identity(puzzle_named(name)))
+  tab.click("Next round")
+  tab.visit("/?case=the-tell")
+  expect take_a_chance(tab, :long, false) is none
+
+  tab.click("New deal")
+  tab.type(css(".choices label:nth-child(1) select"), "sum")
+  tab.type("Highest card", "9")
+  tab.type("House rule", "Hare’s card is never the higher")
+  expect tab.count(css(".tile[href='?case={name}']")) == 1 and tab.count(css(".tile .line")) == 0
+}

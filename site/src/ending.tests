@@ -115,3 +115,22 @@ test "without Lynx, her hint isn't offered, and L does nothing and costs no star
   play_to_the_end(tab, cases.all[11].puzzle)
   expect tab.texts(css(".awards .won")) == ["Solved", "No slips", "No hints"]
 }
+
+test "a puzzle of one round goes straight to its ending, and its tile says so" {
+  tab = open_tab("/?case=gap.product.hare_lower.1.8.1")
+  expect tab.is_visible("Round 1 of 1")
+  expect tab.texts(css(".tell")) == ["Hare’s ear twitches", "Fox’s ear is still"]
+  expect tab.texts(css(".pad .primary")) == ["Turn the cards over"]
+
+  click_cells(tab, ["1 & 8"])
+  tab.click("Invert")
+  tab.click("Turn the cards over")
+  expect tab.texts(css(".story-of p")) == [
+    "Hare heard “gap 7”, which fitted no other deal. She knew from the start.",
+    "Fox heard “product 8”, which fitted 1 other deal. He knew only when you did.",
+  ]
+
+  tab.click("Deal another")
+  expect tab.texts(css("dialog li:first-child :is(b, small, .line)"))
+    == ["Puzzle 1", "1 round", "It was 1 & 8"]
+}

@@ -169,3 +169,20 @@ test "a table with Lynx that can't work says why, and lists nothing" {
   ]
   expect tab.count(css("dialog a")) == 0
 }
+
+test "the table that's set outlasts the dialog, but not a reload" {
+  tab = open_tab("/")
+  tab.click("New deal")
+  tab.click(lynx_switch)
+  tab.click(lynx_switch)
+  tab.click("Close")
+  tab.click("New deal")
+  expect tab.value("Highest card") == "7"
+
+  tab.click(lynx_switch)
+  tab.reload()
+  tab.click("New deal")
+  expect not tab.is_checked(lynx_switch) and tab.is_visible("This table hides 9 puzzles.")
+  expect List.filled_by(5, at => tab.value(choice(at + 1)))
+    == ["gap", "product", "1", "8", "hare_lower"]
+}

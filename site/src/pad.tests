@@ -105,3 +105,18 @@ test "Tab reaches every tooltip, in each round and at the end" {
 
   expect tab.is_visible(css(".ending"))
 }
+
+test "the count and the words under the grid follow a case from a blank check to Play again" {
+  tab = open_tab("/?case=the-tell")
+  tab.click("Next round")
+  expect tab.texts(css(".verdict"))
+    == ["Cross out the deals that don’t fit these ears. There’s always at least one."]
+
+  solve_first_case(tab)
+  expect tab.texts(css(".awards .won")) == ["Solved", "No slips", "No hints"]
+  expect tab.texts(css(".tally")) == ["One deal is left."]
+  expect tab.texts(css(".verdict")) == ["Each number is the round that ruled a deal out."]
+
+  tab.click("Play again")
+  expect tab.texts(css(".tally")) == ["0 of 6 crossed out"] and tab.texts(css(".verdict")) == [""]
+}

@@ -228,3 +228,30 @@ test "a click that wobbles inside its cell is still a click" {
   tab.pointer_up()
   expect cells_that_are(tab, "crossed") == ["2 & 3"]
 }
+
+test "a drag can't begin on a deal that has gone, but it can pass over one" {
+  tab = open_tab("/")
+  finish_first_round(tab)
+  drag_over(tab, ["1 & 1", "1 & 2"])
+  tab.pointer_up()
+  expect cells_that_are(tab, "crossed").is_empty()
+
+  drag_over(tab, ["1 & 2", "1 & 3", "3 & 3"])
+  tab.pointer_up()
+  expect cells_that_are(tab, "crossed") == ["1 & 2", "2 & 3", "3 & 3"]
+  expect tab.texts(css(".tally")) == ["3 of 3 crossed out"]
+}
+
+test "the grid is one stop for Tab, which keeps its place, and an arrow with Ctrl doesn't move it" {
+  tab = open_tab("/")
+  tab.focus(cell("1 & 1"))
+  for (key, focused) in [
+    ("down", cell("2 & 2")),
+    ("ctrl+right", cell("2 & 2")),
+    ("tab", "Invert"),
+    ("shift+tab", cell("2 & 2")),
+  ] {
+    tab.press(key)
+    expect tab.is_focused(focused)
+  }
+}

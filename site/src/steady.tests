@@ -47,6 +47,36 @@ test "a tap on the explained deal leaves the grid where it was on a phone" {
   expect cells_that_are(tab, "crossed") == ["1 & 1"] and grid_box(tab) == grid
 }
 
+fn height_of_hints(tab: BrowserTab) -> F64 { tab.bounding_box(css("[aria-label=Hints]")).height }
+
+test "a used explanation keeps its room until the round is over" {
+  tab = open_tab("/?case=word-gets-round")
+  tab.resize(360, 800)
+  before = height_of_hints(tab)
+  tab.click("Explain a deal")
+  explained = height_of_hints(tab)
+  expect explained > before
+
+  click_cells(tab, ["1 & 2"])
+  expect tab.count(css(".nudge")) == 0 and height_of_hints(tab) == explained
+  click_cells(tab, ["1 & 3", "3 & 5", "4 & 5"])
+  tab.click("Next round")
+  expect tab.is_visible("Round 2 of 3") and height_of_hints(tab) == before
+}
+
+test "another tab's cross leaves an explanation's room, and its finished round takes that too" {
+  (tab, other) = (open_tab("/?case=word-gets-round"), open_tab("/?case=word-gets-round"))
+  tab.resize(360, 800)
+  before = height_of_hints(tab)
+  tab.click("Explain a deal")
+  explained = height_of_hints(tab)
+
+  click_cells(other, ["1 & 2", "1 & 3", "3 & 5", "4 & 5"])
+  expect tab.count(css(".nudge")) == 0 and height_of_hints(tab) == explained
+  other.click("Next round")
+  expect tab.is_visible("Round 2 of 3") and height_of_hints(tab) == before
+}
+
 test "the tenth cross leaves the grid where it was, and so does rubbing it out" {
   set_time_limit(120s)
   tab = open_tab("/?case=the-long-silence")
