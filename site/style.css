@@ -66,8 +66,11 @@ h2, h3 { font-family: var(--font-heading); }
 }
 
 /* A cross mustn't change the size of anything. Even below the grid, that would move a page that's
-   scrolled. So where a cross changes some words, these unseen ones keep the room. */
+   scrolled. So where a cross changes some words, the unseen ones in data-room keep the room, and the
+   element's children are laid over them. */
+[data-room] { display: grid; }
 [data-room]::before { content: attr(data-room); visibility: hidden; }
+[data-room]::before, [data-room] > * { grid-area: 1 / 1; }
 
 .lost { max-width: 30rem; margin: 20vh auto; text-align: center; }
 

@@ -1,5 +1,5 @@
 .coach { display: grid; gap: 0.55rem; }
-p { margin: 0; font-size: 0.925rem; line-height: 1.4; }
+p, .explanation::before { margin: 0; font-size: 0.925rem; line-height: 1.4; }
 
 .reading { padding-left: 0.7rem; border-left: 3px solid var(--glow); color: var(--mist); }
 .reading b { color: var(--cream); font-weight: 600; }
@@ -18,11 +18,14 @@ p { margin: 0; font-size: 0.925rem; line-height: 1.4; }
 .three .label { width: 100%; }
 .three button { flex: 1; }
 
-[role="status"]:empty { margin-top: -0.55rem; }
-.nudge, .nudge-room { padding: 0.6rem 0.8rem; border: 1px solid #f3c55b77; border-radius: 10px; background: #f3c55b17; }
-/* An explanation's room takes its row, and so does the aside that comes back when it goes. */
-[role="status"], .nudge-room, .nudge-room + .aside { grid-area: 2 / 1; }
-.nudge-room { visibility: hidden; }
+.explanation { display: grid; gap: inherit; }
+/* The room that's kept has to be as large as the explanation was, so they share a box. */
+.nudge, .explanation::before {
+  padding: 0.6rem 0.8rem;
+  border: 1px solid #f3c55b77;
+  border-radius: 10px;
+  background: #f3c55b17;
+}
 
 h4 { margin: 0 0 0.3rem; color: var(--mist); font-size: 0.8rem; font-weight: 600; }
 ul { display: flex; flex-wrap: wrap; gap: 0.3rem; margin: 0; padding: 0; list-style: none; }

@@ -21,17 +21,17 @@ pub view Coach(game: game, is_guided: Bool) {
       }
       <button class="small" on.click={game.ask_for_nudge()}>"Explain a deal"</button>
     </div>
-    <div role="status">
-      if game.nudge is not none { <p class="nudge">{game.nudge_words}</p> }
+    <div class="explanation" data-room={game.nudge.room()}>
+      <div role="status">
+        if game.nudge is :shown(_, words) { <p class="nudge">{words}</p> }
+      </div>
+      if not is_guided and game.lens is none and game.nudge is not :shown(_, _) {
+        <p class="aside">"Point at a deal to see which others look like it. That’s always free."</p>
+      }
     </div>
-    if game.nudge is none and not game.nudge_words.is_empty() {
-      <p class="nudge-room" data-room={game.nudge_words}></p>
-    }
     if game.lens is some(player) {
       if not is_guided { <Reading game={game} player={player}/> }
       <Piles game={game} player={player}/>
-    } else if not is_guided and game.nudge is none {
-      <p class="aside">"Point at a deal to see which others look like it. That’s always free."</p>
     }
   </section>
 

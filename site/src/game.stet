@@ -7,7 +7,17 @@ import ./hints { Nudge }
 import ./knowledge { Player }
 import ./progress
 import ./puzzle { Puzzle }
+import ./remark { Remark }
 import ./wording
+
+// Each of these takes away the verdict and the explanation. Undo goes after another tab's move,
+// since it would erase that tab's work. A new round counts whichever tab began it, and so do the
+// puzzle's end and Play again.
+table Change | keeps_room: Bool | keeps_undo: Bool {
+  own_cross  | true             | true
+  other_tab  | true             | false
+  new_round  | false            | false
+}
 
 pub helper game(name: Text, puzzle: Puzzle) {
   // This follows what's saved, so every tab has the same one.
@@ -19,13 +29,9 @@ pub helper game(name: Text, puzzle: Puzzle) {
   // Undo reaches back only to the start of the round.
   pub var history = History<List<Deal>>.new()
 
-  // These two are about the crosses as they were, so they're dropped as soon as one changes.
-  pub var verdict: Verdict? = none
-  pub var nudge: Nudge? = none
-
-  // Their words outlast them until the round is over, so that the page can keep their room.
-  pub var verdict_words = ""
-  pub var nudge_words = ""
+  // What the last check found, and the last explanation that was asked for.
+  pub var verdict: Remark<Verdict> = :unsaid
+  pub var nudge: Remark<Nudge> = :unsaid
 
   // The player whose view of the grid is shown.
   pub var lens: Player? = none
@@ -35,7 +41,7 @@ pub helper game(name: Text, puzzle: Puzzle) {
 
   pub live briefing = puzzle.setup.briefing
   pub live has_lynx = @briefing.seats(:lynx)
-  pub live nudged: Deal? = @nudge?.deal()
+  pub live nudged: Deal? = if @nudge is :shown(given, _) { given.deal() } else { none }
 
   // The deal whose lookalikes are shown. One that has gone can be pointed at, but not supposed.
   pub live supposed: Deal? = match @pointed {
@@ -75,15 +81,8 @@ pub helper game(name: Text, puzzle: Puzzle) {
   pub fn check() {
     var moved = copy @attempt
     given = moved.check()
-    if given == :right {
-      @nudge = none
-      @history.clear()
-      forget_words()
-    }
-
-    @verdict = given
-    @verdict_words = wording.verdict(given, moved)
-    if moved.is_solved() { @lens = none }
+    if given == :right { clear_after(:new_round) }
+    if not moved.is_solved() { @verdict = :shown(given, wording.verdict(given, moved)) }
     save(moved)
   }
 
@@ -96,16 +95,14 @@ pub helper game(name: Text, puzzle: Puzzle) {
     now = copy @attempt
     if now.is_solved() { return }
     given = hints.nudge(now)
-    @nudge = given
-    @nudge_words = wording.nudge(given, now)
+    @nudge = :shown(given, wording.nudge(given, now))
     @pointed = none
     note_hint()
   }
 
   pub fn start_over() {
-    @history.clear()
-    forget_words()
-    save_marks(Attempt(puzzle))
+    clear_after(:new_round)
+    save(Attempt(puzzle))
   }
 
   pub fn obey(order: Order) {
@@ -140,32 +137,41 @@ pub helper game(name: Text, puzzle: Puzzle) {
     save(moved)
   }
 
-  fn forget_words() {
-    @verdict_words = ""
-    @nudge_words = ""
-  }
-
   fn save_marks(moved: Attempt) {
-    @verdict = none
-    @nudge = none
+    clear_after(:own_cross)
     save(moved)
   }
 
   // A tab that was frozen may only learn here that another has moved.
   fn save(moved: Attempt) {
     progress.save(name, @as_left, moved)
-    @as_left = moved
+    leave_at(moved)
     catch_up()
   }
 
-  // After another tab's move, Undo would erase its work, and the verdict and nudge may be untrue.
   fn catch_up() {
     if @attempt == @as_left { return }
-    if @attempt.rounds_done != @as_left.rounds_done { forget_words() }
-    @as_left = @attempt
-    @history.clear()
-    @verdict = none
-    @nudge = none
-    if @attempt.is_solved() or not @attempt.has_had_hint { @lens = none }
+    is_same_round = @attempt.rounds_done == @as_left.rounds_done
+    clear_after(if is_same_round { :other_tab } else { :new_round })
+    leave_at(copy @attempt)
+  }
+
+  // A lens is a hint, so it's only on while an unsolved attempt has had one.
+  fn leave_at(latest: Attempt) {
+    @as_left = latest
+    if latest.is_solved() or not latest.has_had_hint { @lens = none }
+  }
+
+  // Nothing else takes away a verdict, an explanation or Undo's history.
+  fn clear_after(change: Change) {
+    if change.keeps_room {
+      @verdict.spend()
+      @nudge.spend()
+    } else {
+      @verdict = :unsaid
+      @nudge = :unsaid
+    }
+
+    if not change.keeps_undo { @history.clear() }
   }
 }

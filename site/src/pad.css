@@ -21,9 +21,9 @@ header {
   font-size: 0.875rem;
 }
 p { margin: 0; }
-/* The count lies over the room for the longest one, so it can't change how this line wraps. */
-.tally { position: relative; font-variant-numeric: tabular-nums; }
-.tally span { position: absolute; top: 0; right: 0; white-space: nowrap; }
+/* The count has the room of the longest one, and no width of its own to change how this line wraps. */
+.tally { font-variant-numeric: tabular-nums; }
+.tally p { contain: inline-size; text-align: right; white-space: nowrap; }
 
 .verdict { display: grid; place-items: center; min-height: 1.6em; color: #27603f; font-weight: 600; text-align: center; }
 .verdict.wrong { color: var(--pencil); }
@@ -34,7 +34,7 @@ footer .primary:hover { background: #2b6350; }
 
 @media (max-width: 30rem) {
   .pad { padding: 0.8rem 0.6rem; }
-  .tally span { right: auto; left: 0; }
+  .tally p { text-align: left; }
   .verdict { min-height: 3em; font-size: 0.875rem; }
   /* Otherwise the final round's longer button pushes the grid and the history off the pad. */
   footer { flex-wrap: wrap; }

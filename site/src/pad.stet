@@ -6,27 +6,25 @@ import ./rounds { Rounds }
 import ./wording
 
 pub view Pad(game: game) {
-  live is_verdict_gone = game.verdict is none and not game.attempt.is_solved()
-
   <section class="pad light" aria-label="Your notes">
     <Rounds attempt={game.attempt}/>
     <header>
       <p class="deck">{wording.deck(game.attempt.puzzle.setup.deck)}</p>
-      <p class="tally" data-room={wording.tally(game.attempt, game.attempt.standing().size)}>
-        <span>{wording.tally(game.attempt, game.attempt.crossed.size)}</span>
-      </p>
+      <div class="tally" data-room={wording.tally(game.attempt, game.attempt.standing().size)}>
+        <p>{wording.tally(game.attempt, game.attempt.crossed.size)}</p>
+      </div>
     </header>
     <Grid game={game}/>
     <p
       class="verdict"
-      class.wrong={game.verdict is some(:wrong(_, _))}
+      class.wrong={game.verdict is :shown(:wrong(_, _), _)}
       role="status"
-      data-room={if @is_verdict_gone { game.verdict_words }}
+      data-room={game.verdict.room()}
     >
       if game.attempt.is_solved() {
-        "Each number is the round that ruled a deal out."
-      } else if game.verdict is not none {
-        {game.verdict_words}
+        <span>"Each number is the round that ruled a deal out."</span>
+      } else if game.verdict is :shown(_, words) {
+        <span>{words}</span>
       }
     </p>
     if not game.attempt.is_solved() { <Tools game={game}/> }

@@ -26,8 +26,10 @@ pub fn status(attempt: Attempt) -> Text? {
   }
 }
 
-// `attempt` is as the check left it.
+// `attempt` is as the check left it. A check that solves the puzzle has the ending for its verdict.
 pub fn verdict(verdict: Verdict, attempt: Attempt) -> Text {
+  require not attempt.is_solved()
+
   match verdict {
     :blank => "Cross out the deals that don’t fit these ears. There’s always at least one."
     :right => "Right! {attempt.standing().size} deals are left, and now {tells(attempt.ears())}."
