@@ -7,7 +7,8 @@ import ./puzzle { Puzzle, Round, gone_for_good, is_honest, same_ears_same_rounds
 // `mistaken` ones shouldn't.
 pub type Verdict = blank | wrong(missed: Int, mistaken: Int) | right
 
-// How a puzzle stands, as its tile says. Rounds are numbered from 1.
+// What a puzzle's tile says of it. Rounds are numbered from 1. An `untouched` puzzle has nothing to
+// show for its moves, but it may have had some (see progress.names_with_records).
 pub type Status = untouched | in_round(Int) | solved(Deal)
 
 pub type Attempt {

@@ -1,34 +1,28 @@
 // A chance deal is never a case, the puzzle on the screen or one that's been begun, in any seating.
 // Each test begins all the puzzles but one, so that chance has to show what it counts as new.
-import random
 import test_tabs { BrowserTab, css, open_tab }
-import ./cases
-import ./dealer { Length }
 import ./deals { Deal, Deck }
-import ./facts { Fact }
-import ./links
 import ./playing { click_cells, puzzle_named }
-import ./puzzle { Puzzle }
 
 with test_tabs
 
 // What makes two puzzles the same: the deck, the true deal, and which facts are told to anyone.
 data Identity { deck: Deck, truth: Deal, facts: List<Fact> }
 
+fn facts_told(setup: Setup) -> List<Fact> {
+  told = setup.briefing
+  Fact.all.filter(fact => told.hare == fact or told.fox == fact or told.lynx == fact)
+}
+
 fn identity(puzzle: Puzzle) -> Identity {
-  told = puzzle.setup.briefing
-  Identity {
-    deck: puzzle.setup.deck,
-    truth: puzzle.truth,
-    facts: Fact.all.filter(fact => told.hare == fact or told.fox == fact or told.lynx == fact),
-  }
+  Identity { deck: puzzle.setup.deck, truth: puzzle.truth, facts: facts_told(puzzle.setup) }
 }
 
 // The links to each puzzle of this length that the dealer has, unless it's the same as a case.
 fn seatings_by_puzzle(length: Length, has_lynx: Bool) -> Map<Identity, List<Text>> {
   var found = Map<Identity, List<Text>>()
-  _ = dealer.surprise(length, has_lynx, 0, (puzzle, at) => {
-    found.get_or_insert(identity(puzzle), []).push(links.name_at(puzzle, at))
+  _ = surprise(length, has_lynx, 0, listing => {
+    found.get_or_insert(identity(listing.puzzle), []).push(links.name_of(listing))
     false
   })
 
@@ -137,4 +131,52 @@ test "a check with no crosses begins a puzzle too, though its tile looks untouch
   tab.type("Highest card", "9")
   tab.type("House rule", "Hare’s card is never the higher")
   expect tab.count(css(".tile[href='?case={name}']")) == 1 and tab.count(css(".tile .line")) == 0
+}
+
+test "a surprise has the length that was asked for, and isn't one that's unwanted" {
+  has_lynx = each(false, true)
+  for seed in 0..5 {
+    for (length, fewest, most) in [
+      (Length.short, 2, 2),
+      (Length.medium, 3, 4),
+      (Length.long, 5, if has_lynx { 11 } else { 9 }),
+    ] {
+      first = surprise(length, has_lynx, seed, _ => true)?.puzzle else panic("there's no puzzle")
+      second = surprise(length, has_lynx, seed, listing => listing.puzzle != first)?.puzzle
+        else panic("there's only one")
+      expect fewest <= first.rounds.size <= most
+        and fewest <= second.rounds.size <= most
+        and second != first
+      for puzzle in [first, second] {
+        expect puzzle.setup.briefing.seats(:lynx) == has_lynx
+          and puzzle.setup.deck.deals().size >= 10
+      }
+    }
+  }
+}
+
+// Chance relies on this to know a puzzle's links in its other seatings.
+test "every table that chance deals from has the same list in each of its seatings" {
+  set_time_limit(180s)
+  var lists = Map<(Deck, List<Fact>), List<(Deal, Size)>>()
+  for setup in setups(false) + setups(true) {
+    listed = dealer.puzzles(setup).map(puzzle => (puzzle.truth, puzzle.round_count()))
+    expect lists.get_or_insert((setup.deck, facts_told(setup)), listed) == listed
+  }
+}
+
+// These counts come from a separate program, which passes over no table.
+test "a surprise can be any puzzle of its length" {
+  set_time_limit(180s)
+  for (has_lynx, counts) in [(false, [1772, 876, 86]), (true, [10950, 8982, 2628])] {
+    for at, length in Length.all {
+      var offered = 0
+      _ = surprise(length, has_lynx, at, _ => {
+        offered += 1
+        false
+      })
+
+      expect offered == counts[at]
+    }
+  }
 }

@@ -39,23 +39,6 @@ pub spec fn Briefing.tells(self, fact: Fact) -> Bool {
   any player: Player { @seats(player) and @fact(player) == fact }
 }
 
-// Every way to tell these same facts, whoever is told which.
-pub fn Briefing.seatings(self) -> List<Briefing> {
-  claim every other: Briefing {
-    result.has(other) == every fact: Fact { other.tells(fact) == @tells(fact) }
-  }
-
-  third = @lynx else return [self, Briefing { hare: @fox, fox: @hare }]
-  [
-    self,
-    Briefing { hare: @fox, fox: @hare, lynx: third },
-    Briefing { hare: @hare, fox: third, lynx: @fox },
-    Briefing { hare: third, fox: @hare, lynx: @fox },
-    Briefing { hare: @fox, fox: third, lynx: @hare },
-    Briefing { hare: third, fox: @fox, lynx: @hare },
-  ]
-}
-
 // Whose ear twitches in one round. Lynx's is none if she isn't at the table.
 pub data Ears { hare: Bool, fox: Bool, lynx: Bool? = none }
 

@@ -1,9 +1,9 @@
 import crc
 
 test "every puzzle's name leads back to it" (setup: Setup) {
-  for puzzle in dealer.puzzles(setup) {
-    case = case_named(name_of(puzzle)) else panic("the name leads nowhere")
-    expect case.puzzle == puzzle and case.name == name_of(puzzle)
+  for listing in dealer.listings(setup) {
+    case = case_named(name_of(listing)) else panic("the name leads nowhere")
+    expect case.puzzle == listing.puzzle and case.name == name_of(listing)
   }
 }
 

@@ -1,13 +1,13 @@
 // The two ways to get a puzzle that isn't one of the cases: by chance, or by setting the table.
 import router
-import ./cases
-import ./dealer { Length }
+import ./chance { Length }
+import ./dealer
 import ./deals { Card, Deck, Pairing }
 import ./facts { Fact }
 import ./knowledge { Briefing, are_different }
 import ./links
 import ./progress
-import ./puzzle { Puzzle, Setup, highest_with_lynx }
+import ./puzzle { Setup, highest_with_lynx }
 import ./tile { Tile }
 
 // These outlast the dialog, so that someone can come back for a table's next puzzle.
@@ -33,18 +33,13 @@ pub view NewDeal(current: Str, on.pick) {
 
   fn deal(length: Length) {
     seed = Random.below(1 << 30)
-    puzzle = dealer.surprise(
-      length,
-      @has_lynx,
-      seed,
-      (found, at) => is_fresh(found, at, current),
-    ) else {
+    name = chance.deal(length, @has_lynx, seed, current, progress.names_with_records()) else {
       kind = if @has_lynx { "puzzles with Lynx" } else { "puzzles" }
       @notice = "There are no new {length.name} {kind} left to deal you. Well done!"
       return
     }
 
-    router.push("?case={links.name_of(puzzle)}")
+    router.push("?case={name}")
     on.pick()
   }
 
@@ -81,13 +76,6 @@ pub view NewDeal(current: Str, on.pick) {
       />
     }
   </div>
-}
-
-// In no seating is a surprise one of the cases, the puzzle on the screen or one that's been begun.
-fn is_fresh(puzzle: Puzzle, at: Int, current: Str) -> Bool {
-  if cases.all.any(case => case.puzzle.is_same_as(puzzle)) { return false }
-  links.in_every_seating(puzzle.setup, at)
-    .all(name => name != current and not progress.has_begun(name))
 }
 
 view Choices() {
@@ -130,24 +118,24 @@ view CardChoice(label: Str, cards: [Card], edit card: Card) {
 }
 
 view Found(setup: Setup, current: Str, on.pick) {
-  live puzzles = dealer.puzzles(setup)
+  live listings = dealer.listings(setup)
 
   <p class="found" role="status">
-    if @puzzles.is_empty() and setup.briefing.seats(:lynx) {
+    if @listings.is_empty() and setup.briefing.seats(:lynx) {
       "At this table, no deal is singled out with all three ears counting. Try another deck or rule."
-    } else if @puzzles.is_empty() {
+    } else if @listings.is_empty() {
       "At this table, the ears would never leave you with just one deal. Try another deck or rule."
     } else {
-      "This table hides {@puzzles.size.with_noun("puzzle", "puzzles")}."
+      "This table hides {@listings.size.with_noun("puzzle", "puzzles")}."
     }
   </p>
   <ul>
-    for at, puzzle in @puzzles key at {
-      name = links.name_at(puzzle, at)
+    for listing in @listings {
+      (name, puzzle) = (links.name_of(listing), listing.puzzle)
       <li>
         <Tile name={name} puzzle={puzzle} is_current={name == current} on.pick={on.pick()}>
           <span class="title">
-            <b>"Puzzle {at + 1}"</b>
+            <b>"Puzzle {listing.at + 1}"</b>
             " "
             <small>{puzzle.round_count().with_noun("round", "rounds")}</small>
           </span>

@@ -52,8 +52,8 @@ test "a table that can't work says why" {
 test "a chance deal is never one that has been begun, and the page says when none is left" {
   set_time_limit(180s)
   var records = List<Text>()
-  _ = dealer.surprise(:long, false, 0, (puzzle, _) => {
-    records.push(`"` + links.name_of(puzzle) + `": {}`)
+  _ = chance.surprise(:long, false, 0, listing => {
+    records.push(`"` + links.name_of(listing) + `": {}`)
     false
   })
 

@@ -32,7 +32,10 @@ pub fn record_of(name: Str) -> Record { @saved.value.records.get(name) else Reco
 // A puzzle and its tile both get their place from here, so they agree.
 pub fn attempt_at(name: Str, puzzle: Puzzle) -> Attempt { record_of(name).resume(puzzle) }
 
-pub fn has_begun(name: Str) -> Bool { @saved.value.records.has(name) }
+// These are the puzzles that rule 11 calls "begun". A puzzle's first move gives it a record, which
+// it keeps. So one of these may still have an `untouched` tile, as it does after Undo, Play again
+// or a check with no crosses.
+pub fn names_with_records() -> Set<Text> { Set.of(@saved.value.records.keys()) }
 
 pub fn save(name: Str, seen: Attempt, moved: Attempt) {
   @saved.change(it => it.records.get_or_insert(name, Record {}).note_move(seen, moved))

@@ -1,6 +1,5 @@
 // A puzzle is a deal, played out round by round until no other is possible.
 import ./deals { Card, Deal, Deck, are_distinct }
-import ./facts { Fact }
 import ./knowledge { Briefing, Ears, Player }
 
 pub const highest_with_lynx: Card = 7
@@ -49,17 +48,7 @@ pub fn Puzzle.rounds(self) -> [Round] { @rounds }
 // This much is on the page from the start.
 pub fn Puzzle.round_count(self) -> Size { @rounds.size }
 
-// Changing the seats changes neither the crosses nor the answer, so it doesn't make another puzzle.
-pub fn Puzzle.is_same_as(self, other: Puzzle) -> Bool {
-  claim result
-    == (@setup.deck == other.setup.deck and @truth == other.truth and every fact: Fact {
-      @setup.briefing.tells(fact) == other.setup.briefing.tells(fact)
-    })
-
-  @setup.deck == other.setup.deck
-    and @truth == other.truth
-    and @setup.briefing.seatings().has(other.setup.briefing)
-}
+pub fn Puzzle.has_same_deal_as(self, other: Puzzle) -> Bool { @truth == other.truth }
 
 // Whether the ears would rule something out in each round, until only `truth` is left.
 pub spec fn is_singled_out(briefing: Briefing, truth: Deal, remaining: [Deal]) -> Bool {

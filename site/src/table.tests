@@ -5,7 +5,7 @@ import ./knowledge { Ears, Player }
 import ./model { Model }
 import ./playing { cell, cells_that_are, click_cells, labels }
 import ./puzzle { Setup }
-import ./dealer
+import ./chance
 import ./links
 import ./wording
 
@@ -148,18 +148,18 @@ test "the page agrees with the model in the cases with Lynx" {
 
 test "the page agrees with the model on dealt puzzles too" {
   set_time_limit(300s)
-  for length in dealer.Length.all {
+  for length in chance.Length.all {
     for seed in 0..3 {
-      puzzle = dealer.surprise(length, false, seed, (_, _) => true) else panic("there's no puzzle")
-      play_beside_the_model(links.name_of(puzzle), puzzle.setup, puzzle.truth)
+      listing = chance.surprise(length, false, seed, _ => true) else panic("there's no puzzle")
+      play_beside_the_model(links.name_of(listing), listing.puzzle.setup, listing.puzzle.truth)
     }
   }
 }
 
 test "the page agrees with the model on dealt puzzles with Lynx" {
   set_time_limit(300s)
-  for length in dealer.Length.all {
-    puzzle = dealer.surprise(length, true, 0, (_, _) => true) else panic("there's no puzzle")
-    play_beside_the_model(links.name_of(puzzle), puzzle.setup, puzzle.truth)
+  for length in chance.Length.all {
+    listing = chance.surprise(length, true, 0, _ => true) else panic("there's no puzzle")
+    play_beside_the_model(links.name_of(listing), listing.puzzle.setup, listing.puzzle.truth)
   }
 }
