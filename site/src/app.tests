@@ -1,8 +1,9 @@
 import test_tabs { BrowserTab, css, open_blank_tab, open_tab, role }
 import ./playing {
-  cells_that_are, click_cells, finish_first_round, finish_first_round_with_lynx, play_to_the_end,
-  solve_first_case,
+  case_names, cells_that_are, click_cells, finish_first_round, finish_first_round_with_lynx,
+  play_to_the_end, solve_first_case, store_records, tile_of,
 }
+import ./record { Record }
 
 with test_tabs
 
@@ -10,7 +11,7 @@ fn heading(tab: BrowserTab) -> Text { tab.texts(css(".brief h2")).join("") }
 
 fn pick_case(tab: BrowserTab, name: Str) {
   tab.click("Cases")
-  tab.click(css(".casebook a[href='?case={name}']"))
+  tab.click(css(tile_of(name)))
 }
 
 test "each case keeps its own place, through a change of case and a reload" {
@@ -40,9 +41,9 @@ test "the list shows each case's size and stars, and a reload doesn't hide a hin
   tab.reload()
   solve_first_case(tab)
   tab.click("Cases")
-  sizes = tab.texts(css(".casebook small"))
-  expect sizes[0] == "6 deals, 2 rounds" and sizes[11] == "45 deals, 9 rounds"
-  expect tab.name_of(css(".casebook li:first-child .stars")) == "2 of 3 stars"
+  expect tab.texts(css("{tile_of("the-tell")} small")) == ["6 deals, 2 rounds"]
+  expect tab.texts(css("{tile_of("the-long-silence")} small")) == ["45 deals, 9 rounds"]
+  expect tab.name_of(css("{tile_of("the-tell")} .stars")) == "2 of 3 stars"
   expect tab.count(css(".casebook .won")) == 2
 }
 
@@ -137,7 +138,7 @@ test "places and stars that were saved earlier are still found" {
   expect tab.texts(css(".awards .won")) == ["Solved", "No hints"]
 
   tab.click("Cases")
-  expect tab.name_of(css(".casebook li:nth-child(2) .stars")) == "1 of 3 stars"
+  expect tab.name_of(css("{tile_of("two-quiet-ears")} .stars")) == "1 of 3 stars"
   tab.click("Close")
   tab.click("New deal")
   expect tab.name_of(css("dialog li:nth-child(2) .stars")) == "2 of 3 stars"
@@ -145,8 +146,7 @@ test "places and stars that were saved earlier are still found" {
 
 test "once every case is solved, a visit opens the first" {
   tab = open_blank_tab()
-  records = cases.all.map(case => `"` + case.name + `": {"best_stars": 1}`)
-  tab.store(:local, "twitching-ear", `{"records": {` + records.join(", ") + "}}")
+  store_records(tab, cases.all.map(case => case.name), Record { best_stars: 1 })
   tab.visit("/")
   expect heading(tab) == "The tell Case 1 of 15"
   tab.click("Cases")
@@ -155,8 +155,7 @@ test "once every case is solved, a visit opens the first" {
 
 test "someone who has solved the first twelve cases keeps their stars, and meets Lynx" {
   tab = open_blank_tab()
-  records = cases.all[..12].map(case => `"` + case.name + `": {"best_stars": 2}`)
-  tab.store(:local, "twitching-ear", `{"records": {` + records.join(", ") + "}}")
+  store_records(tab, case_names(false), Record { best_stars: 2 })
   tab.visit("/")
   expect heading(tab) == "Three at the table Case 13 of 15"
   tab.click("Cases")
@@ -166,7 +165,7 @@ test "someone who has solved the first twelve cases keeps their stars, and meets
 test "a link with Lynx opens a case with its stars, a fresh deal or nothing" {
   tab = open_tab("/?case=sum.product.gap.hare_no_higher.1.4.2")
   expect heading(tab) == "Three at the table Case 13 of 15"
-  play_to_the_end(tab, cases.all[12].puzzle)
+  play_to_the_end(tab, "three-at-the-table")
   tab.visit("/?case=three-at-the-table")
   expect tab.texts(css(".awards .won")) == ["Solved", "No slips", "No hints"]
 

@@ -1,12 +1,10 @@
+import ./helpers { initials }
+import ./playing { puzzle_named }
+
 // Writes each round as whose ears twitch, and then how many deals that rules out.
 fn summary(puzzle: Puzzle) -> Text {
   puzzle.rounds
-    .map(round => {
-      hare = if round.ears.hare { "H" } else { "-" }
-      fox = if round.ears.fox { "F" } else { "-" }
-      lynx = round.ears.lynx.map(twitches => if twitches { "L" } else { "-" }) else ""
-      "{hare}{fox}{lynx}{round.before.size - round.after.size}"
-    })
+    .map(round => "{initials(round.ears)}{round.before.size - round.after.size}")
     .join(" ")
 }
 
@@ -32,7 +30,7 @@ test "each case plays out as it was designed to" {
 }
 
 test "the last rounds of the cases with Lynx rule out the deals that they should" {
-  (knows, last_word) = (all[13].puzzle.rounds, all[14].puzzle.rounds)
+  (knows, last_word) = (puzzle_named("lynx-knows").rounds, puzzle_named("the-last-word").rounds)
   expect knows[3].before.filter(deal => knows[3].rules_out(deal)).map(deal => deal.label())
     == ["3 & 5", "3 & 6", "4 & 4", "4 & 5"]
   expect last_word[4].after.map(deal => deal.label()) == ["1 & 6", "2 & 4", "2 & 6"]

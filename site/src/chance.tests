@@ -2,7 +2,8 @@
 // Each test begins all the puzzles but one, so that chance has to show what it counts as new.
 import test_tabs { BrowserTab, css, open_tab }
 import ./deals { Deal, Deck }
-import ./playing { click_cells, puzzle_named }
+import ./playing { choice, click_cells, puzzle_named, store_records, tile_of }
+import ./record { Record }
 
 with test_tabs
 
@@ -30,15 +31,14 @@ fn seatings_by_puzzle(length: Length, has_lynx: Bool) -> Map<Identity, List<Text
   found
 }
 
-// Saves a record for one drawn seating of each puzzle, as an earlier version of the page would
-// have.
+// Saves a record for one drawn seating of each puzzle.
 fn begin_all_but(tab: BrowserTab, seatings: Map<Identity, List<Text>>, spared: Identity) {
-  var rng = random.new(1), records = List<Text>()
+  var rng = random.new(1), begun = List<Text>()
   for puzzle, names in seatings {
-    if puzzle != spared { records.push(`"` + names[rng.below(names.size)] + `": {}`) }
+    if puzzle != spared { begun.push(names[rng.below(names.size)]) }
   }
 
-  tab.store(:local, "twitching-ear", `{"records": {` + records.join(", ") + "}}")
+  store_records(tab, begun, Record {})
 }
 
 // Returns the link that's dealt, or none if the page says that there's none left.
@@ -127,10 +127,10 @@ test "a check with no crosses begins a puzzle too, though its tile looks untouch
   expect take_a_chance(tab, :long, false) is none
 
   tab.click("New deal")
-  tab.type(css(".choices label:nth-child(1) select"), "sum")
+  tab.type(choice(1), "sum")
   tab.type("Highest card", "9")
   tab.type("House rule", "Hare’s card is never the higher")
-  expect tab.count(css(".tile[href='?case={name}']")) == 1 and tab.count(css(".tile .line")) == 0
+  expect tab.count(css(tile_of(name))) == 1 and tab.count(css(".tile .line")) == 0
 }
 
 test "a surprise has the length that was asked for, and isn't one that's unwanted" {

@@ -2,8 +2,7 @@
 // are drawn, by looking at every half pixel of the way.
 import random
 import test_tabs { BoundingBox, BrowserTab, css, open_tab }
-import ./model { Model }
-import ./playing { click_cells, labels, puzzle_named }
+import ./playing { finish_round, model_of }
 
 with test_tabs
 
@@ -62,12 +61,8 @@ fn drag_along(tab: BrowserTab, path: [Point]) {
 test "a drag along a drawn path, in and out of the grid, marks just what it goes over" {
   set_time_limit(300s)
   (name, rounds_done) = each(("full-house", 0), ("the-last-digit", 1))
-  (tab, puzzle) = (open_tab("/?case={name}"), puzzle_named(name))
-  model = Model(puzzle.setup, puzzle.truth)
-  for done in 0..rounds_done {
-    click_cells(tab, labels(model.going(done)))
-    tab.press("n")
-  }
+  tab = open_tab("/?case={name}")
+  for done in 0..rounds_done { finish_round(tab, model_of(name), done) }
 
   (grid, boxes) = (tab.bounding_box(css(".cells")), tab.bounding_boxes(css(".cell.open")))
   var rng = random.new(rounds_done), tried = 0

@@ -1,5 +1,4 @@
 import test_tabs { css, open_tab }
-import ./cases
 import ./playing {
   cells_that_are, click_cells, finish_first_round_with_lynx, play_to_the_end, solve_first_case,
 }
@@ -22,7 +21,7 @@ test "the ending names the deal, and tells how it looked from each seat" {
 
 test "the classic riddle can be played to its end" {
   tab = open_tab("/?case=the-long-silence")
-  play_to_the_end(tab, cases.all[11].puzzle)
+  play_to_the_end(tab, "the-long-silence")
   expect cells_that_are(tab, "found") == ["2 & 8"]
   expect tab.texts(css(".story-of p")) == [
     "Hare heard “sum 10”, which fitted 4 other deals. She knew only when you did.",
@@ -38,7 +37,7 @@ test "the classic riddle can be played to its end" {
 test "Lynx has her story too, and her three cases lead on to a new deal" {
   set_time_limit(120s)
   tab = open_tab("/?case=three-at-the-table")
-  play_to_the_end(tab, cases.all[12].puzzle)
+  play_to_the_end(tab, "three-at-the-table")
   expect tab.texts(css(".story-of p")) == [
     "Hare heard “sum 5”, which fitted 1 other deal. She knew by round 2.",
     "Fox heard “product 6”, which fitted no other deal. He knew from the start.",
@@ -47,7 +46,7 @@ test "Lynx has her story too, and her three cases lead on to a new deal" {
   expect tab.texts(css(".story-of.lynx li")) == ["1 & 2 round 1", "3 & 4 round 1"]
 
   tab.click("Next case")
-  play_to_the_end(tab, cases.all[13].puzzle)
+  play_to_the_end(tab, "lynx-knows")
   expect tab.texts(css(".story-of p")) == [
     "Hare heard “lower card 3”, which fitted 3 other deals. She knew only when you did.",
     "Fox heard “sum 6”, which fitted 2 other deals. He knew by round 4.",
@@ -55,7 +54,7 @@ test "Lynx has her story too, and her three cases lead on to a new deal" {
   ]
 
   tab.click("Next case")
-  play_to_the_end(tab, cases.all[14].puzzle)
+  play_to_the_end(tab, "the-last-word")
   expect tab.is_visible("It was 1 & 6!") and tab.is_visible("Deal another")
 }
 
@@ -112,7 +111,7 @@ test "without Lynx, her hint isn't offered, and L does nothing and costs no star
   before = tab.screen()
   tab.press("l")
   expect tab.screen() == before and not before.contains("Lynx") and tab.count(css(".lynx")) == 0
-  play_to_the_end(tab, cases.all[11].puzzle)
+  play_to_the_end(tab, "the-long-silence")
   expect tab.texts(css(".awards .won")) == ["Solved", "No slips", "No hints"]
 }
 

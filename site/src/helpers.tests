@@ -1,8 +1,16 @@
 import ./deals { Card, Deal, Deck }
-import ./knowledge { Briefing }
+import ./knowledge { Briefing, Ears }
 import ./puzzle { Puzzle, Setup }
 
 pub fn deal(hare: Card, fox: Card) -> Deal { Deal { hare, fox } }
+
+// The initial of each player whose ear twitches, and a dash for each that's still, as in "H-L".
+pub fn initials(ears: Ears) -> Text {
+  hare = if ears.hare { "H" } else { "-" }
+  fox = if ears.fox { "F" } else { "-" }
+  lynx = ears.lynx.map(twitches => if twitches { "L" } else { "-" }) else ""
+  "{hare}{fox}{lynx}"
+}
 
 // Hare is told the sum and Fox the higher card, and the deal is 1 & 2.
 //

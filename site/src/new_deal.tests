@@ -1,11 +1,10 @@
 import test_tabs { css, open_tab, role }
-import ./playing { cells_that_are, play_to_the_end, puzzle_named }
+import ./playing { cells_that_are, choice, play_to_the_end, store_records }
+import ./record { Record }
 
 with test_tabs
 
 const lynx_switch = "Lynx joins the table"
-
-fn choice(number: Int) -> Text { css(".choices label:nth-child({number}) select") }
 
 test "a chance deal has the length that was asked for, and its address brings it back" {
   tab = open_tab("/")
@@ -22,7 +21,7 @@ test "a chance deal has the length that was asked for, and its address brings it
 test "a table of your own lists its puzzles, which can be played for stars" {
   tab = open_tab("/")
   tab.click("New deal")
-  tab.type(css(".choices label:nth-child(1) select"), "sum")
+  tab.type(choice(1), "sum")
   tab.type("Highest card", "9")
   tab.type("House rule", "Hare’s card is never the higher")
   expect tab.is_visible("This table hides 8 puzzles.")
@@ -31,8 +30,7 @@ test "a table of your own lists its puzzles, which can be played for stars" {
 
   tab.click(css("dialog li:first-child a"))
   expect tab.texts(css(".told b")) == ["sum", "product"]
-  case = links.case_named("sum.product.hare_no_higher.1.9.1") else panic("there's no such puzzle")
-  play_to_the_end(tab, case.puzzle)
+  play_to_the_end(tab, "sum.product.hare_no_higher.1.9.1")
   expect cells_that_are(tab, "found") == ["1 & 4"]
   tab.click("Deal another")
   expect tab.count(css("dialog li:first-child .won")) == 3 and tab.count(css("dialog .won")) == 3
@@ -41,9 +39,9 @@ test "a table of your own lists its puzzles, which can be played for stars" {
 test "a table that can't work says why" {
   tab = open_tab("/")
   tab.click("New deal")
-  tab.type(css(".choices label:nth-child(1) select"), "product")
+  tab.type(choice(1), "product")
   expect tab.has_text(css("dialog .found"), "Tell them different facts")
-  tab.type(css(".choices label:nth-child(1) select"), "sum")
+  tab.type(choice(1), "sum")
   tab.type("Lowest card", "2")
   expect tab.has_text(css("dialog .found"), "never leave you with just one deal")
   expect tab.count(css("dialog a")) == 0
@@ -51,14 +49,14 @@ test "a table that can't work says why" {
 
 test "a chance deal is never one that has been begun, and the page says when none is left" {
   set_time_limit(180s)
-  var records = List<Text>()
+  var names = List<Text>()
   _ = chance.surprise(:long, false, 0, listing => {
-    records.push(`"` + links.name_of(listing) + `": {}`)
+    names.push(links.name_of(listing))
     false
   })
 
   tab = open_tab("/")
-  tab.store(:local, "twitching-ear", `{"records": {` + records.join(", ") + "}}")
+  store_records(tab, names, Record {})
   tab.reload()
   tab.click("New deal")
   tab.click("Long 5 rounds or more")
@@ -104,7 +102,7 @@ test "a case in other seats is a fresh deal, with its own place and stars" {
   name = "product.sum.hare_no_higher.1.9.8"
   tab = open_tab("/?case={name}")
   expect tab.is_visible("A fresh deal") and tab.is_visible("Round 1 of 9")
-  play_to_the_end(tab, puzzle_named(name))
+  play_to_the_end(tab, name)
   expect cells_that_are(tab, "found") == ["2 & 8"] and tab.count(css(".awards .won")) == 3
   tab.click("Cases")
   expect tab.count(css(".tile")) == 15 and tab.count(css(".tile .won, .tile .line")) == 0

@@ -1,11 +1,11 @@
 // The page has to fit a phone that's 360 pixels wide.
 import test_tabs { BoundingBox, BrowserTab, css, open_tab }
-import ./links
-import ./model { Model }
-import ./playing {
-  cell, cells_that_are, click_cells, ears_on, finish_first_round, labels, set_table_with_lynx,
-}
 import ./cases
+import ./playing {
+  cell, cells_that_are, ears_on, finish_first_round, finish_round, model_of, set_table_with_lynx,
+  store_records,
+}
+import ./record { Record }
 
 with test_tabs
 
@@ -47,12 +47,10 @@ fn open_phone(name: Str) -> BrowserTab {
 
 // The final round has the longest button and the fullest history.
 fn play_through(tab: BrowserTab, name: Str) {
-  puzzle = links.case_named(name)?.puzzle else panic("there's no such puzzle")
-  model = Model(puzzle.setup, puzzle.truth)
+  model = model_of(name)
   for done in 0..model.round_count() {
     expect_no_spill(tab)
-    click_cells(tab, labels(model.going(done)))
-    tab.click(css(".pad .primary"))
+    finish_round(tab, model, done)
   }
 
   expect_no_spill(tab)
@@ -136,14 +134,13 @@ test "a list with an eleven-round puzzle fits" {
   set_table_with_lynx(tab, ["lower", "last_digit", "score", "1", "7", "hare_no_higher"])
   expect tab.count(css(".tile")) == 15
   expect tab.texts(css("dialog li:last-child .line")) == ["It was 3 & 4"]
-  expect ears_on(tab, "dialog li:last-child") == List.filled<Text>(10, "...") + ["H.."]
+  expect ears_on(tab, "dialog li:last-child") == List.filled<Text>(10, "---") + ["H--"]
   expect_tiles_fit(tab, ["b", "small"])
 }
 
 test "Cases fits, with a line on every tile" {
   tab = open_phone("the-tell")
-  records = cases.all.map(case => `"` + case.name + `": {"rounds_done": 2}`)
-  tab.store(:local, "twitching-ear", `{"records": {` + records.join(", ") + "}}")
+  store_records(tab, cases.all.map(case => case.name), Record { rounds_done: 2 })
   tab.click("Cases")
   expect tab.count(css(".tile .line")) == 15
   expect_tiles_fit(tab, [".tile > svg", "b", "small"])

@@ -1,6 +1,6 @@
 import json
 import test_tabs { css, open_blank_tab, open_tab }
-import ./playing { cells_that_are, click_cells, finish_first_round, solve_first_case }
+import ./playing { cells_that_are, click_cells, finish_first_round, solve_first_case, tile_of }
 
 with test_tabs
 
@@ -71,7 +71,7 @@ test "one damaged record doesn't cost the other puzzles their stars" {
   click_cells(tab, ["1 & 1"])
   tab.reload()
   tab.click("Cases")
-  expect tab.name_of(css(".casebook li:first-child .stars")) == "3 of 3 stars"
+  expect tab.name_of(css("{tile_of("the-tell")} .stars")) == "3 of 3 stars"
   expect tab.count(css(".casebook .won")) == 3
 
   // What couldn't be read can still be mended by hand.
@@ -99,8 +99,8 @@ test "whatever one record holds, the others keep their places and stars" (
   tab.visit("/?case=leftovers")
   tab.press("i")
   tab.click("Cases")
-  expect tab.name_of(css(".casebook [href='?case=full-house'] .stars")) == "2 of 3 stars"
-  tab.click(css(".casebook [href='?case=the-tell']"))
+  expect tab.name_of(css("{tile_of("full-house")} .stars")) == "2 of 3 stars"
+  tab.click(css(tile_of("the-tell")))
   expect tab.texts(css(".tally")) == ["2 of 3 crossed out"]
 }
 
@@ -108,4 +108,8 @@ test "a record that's null is left out, and text that's cut short isn't read at 
   text = `{"records": {"leftovers": null, "the-tell": {"best_stars": 3}}}`
   expect read_progress(text).map(it => it.records.keys().join(" ")) == "the-tell"
   expect read_progress(text[..40]) is none
+}
+
+test "a record with no fields is read as a new one" {
+  expect read_progress(`{"records": {"the-tell": {}}}`)?.records.get("the-tell") == Record {}
 }

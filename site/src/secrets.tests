@@ -1,8 +1,10 @@
 // The page mustn't give away the answer or a later round, even to someone who reads its markup.
 import test_tabs { BrowserTab, css, open_tab }
-import ./links
-import ./model { Model }
-import ./playing { cell, click_cells, labels, set_table_with_lynx }
+import ./playing {
+  cell, click_cells, cross_out_round, finish_round, labels, model_of, set_table_with_lynx,
+  store_records, tile_of,
+}
+import ./record { Record }
 
 with test_tabs
 
@@ -40,11 +42,6 @@ fn expect_alike(one: BrowserTab, other: BrowserTab) {
   expect markup(one, "main", names) == markup(other, "main", names)
 }
 
-fn model_of(name: Str) -> Model {
-  puzzle = links.case_named(name)?.puzzle else panic("there's no such puzzle")
-  Model(puzzle.setup, puzzle.truth)
-}
-
 // Two puzzles at one table, with as many rounds, whose ears are alike for the first `shared`.
 fn expect_twins(table_name: Str, places: (Int, Int), shared: Int) {
   names = ["{table_name}.{places.0}", "{table_name}.{places.1}"]
@@ -68,7 +65,8 @@ fn expect_twins(table_name: Str, places: (Int, Int), shared: Int) {
 
     if done + 1 == shared { expect_alike(tabs[0], tabs[1]) }
     for tab in tabs {
-      click_cells(tab, [answer] + labels(model.going(done)))
+      click_cells(tab, [answer])
+      cross_out_round(tab, model, done)
       for key in ["f", "n"] { tab.press(key) }
       expect tab.texts(css(".rounds h3")) == ["Round {done + 2} of {model.round_count()}"]
     }
@@ -95,20 +93,19 @@ test "two puzzles with Lynx look just the same until her ear differs" {
 }
 
 test "two tiles look just the same until their puzzles' ears differ" {
-  table_name = "sum.product.gap.hare_no_higher.1.4"
+  twins = [3, 4].map(place => "sum.product.gap.hare_no_higher.1.4.{place}")
   tab = open_tab("/")
   set_table_with_lynx(tab, ["sum", "product", "gap", "1", "4", "hare_no_higher"])
-  tiles = [3, 4].map(place => "[href='?case={table_name}.{place}']")
+  tiles = twins.map(tile_of)
   names = attributes.words().list().filter(name => name != "href") + ["viewBox"]
 
   // Best stars may be left from an earlier game, and mustn't open up this one.
   for (record, are_alike) in [
-    ("\{}", true),
-    (`{"has_had_hint": true, "best_stars": 3}`, true),
-    (`{"rounds_done": 1}`, false),
+    (Record {}, true),
+    (Record { has_had_hint: true, best_stars: 3 }, true),
+    (Record { rounds_done: 1 }, false),
   ] {
-    records = [3, 4].map(place => `"` + "{table_name}.{place}" + `": ` + record)
-    tab.store(:local, "twitching-ear", `{"records": {` + records.join(", ") + "}}")
+    store_records(tab, twins, record)
     expect (markup(tab, tiles[0], names) == markup(tab, tiles[1], names)) == are_alike
     expect tab.texts(css(tiles[0]))[0].replace("Puzzle 3", "Puzzle 4")
       == tab.texts(css(tiles[1]))[0]
@@ -130,8 +127,7 @@ test "in no round does one open cell look different from the rest, apart from it
       expect tab.count(css(".playing-card text, .lit")) == 0
       expect tab.texts(css(".thought .number")) == List.filled(player_count, "?")
 
-      click_cells(tab, labels(model.going(done)))
-      tab.click(css(".pad .primary"))
+      finish_round(tab, model, done)
     }
 
     expect tab.is_visible(css(".ending"))

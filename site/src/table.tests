@@ -1,10 +1,10 @@
 // These play whole puzzles on the page, and compare each round with the model.
 import test_tabs { BrowserTab, css, open_tab }
-import ./deals { Deal }
 import ./knowledge { Ears, Player }
 import ./model { Model }
-import ./playing { cell, cells_that_are, click_cells, labels }
-import ./puzzle { Setup }
+import ./playing {
+  case_names, cell, cells_that_are, cross_out_round, labels, model_of, puzzle_named,
+}
 import ./chance
 import ./links
 import ./wording
@@ -95,8 +95,10 @@ fn expect_views(tab: BrowserTab, model: Model, players: [Player], rounds_done: I
   }
 }
 
-fn play_beside_the_model(name: Str, setup: Setup, truth: Deal) {
-  (tab, model) = (open_tab("/?case={name}", browser: name), Model(setup, truth))
+fn play_beside_the_model(name: Str) {
+  (tab, model) = (open_tab("/?case={name}", browser: name), model_of(name))
+  puzzle = puzzle_named(name)
+  (setup, truth) = (puzzle.setup, puzzle.truth)
   count = model.round_count()
   for done in 0..count {
     (ears, left) = (model.ears(done), model.left(done))
@@ -118,7 +120,7 @@ fn play_beside_the_model(name: Str, setup: Setup, truth: Deal) {
     expect_views(tab, model, setup.briefing.players(), done)
 
     // A cross doesn't count until the round is over.
-    click_cells(tab, labels(model.going(done)))
+    cross_out_round(tab, model, done)
     expect_scene(tab, ears)
     expect_views(tab, model, setup.briefing.players(), done)
     tab.click(if done + 1 < count { "Next round" } else { "Turn the cards over" })
@@ -132,34 +134,31 @@ fn play_beside_the_model(name: Str, setup: Setup, truth: Deal) {
   tab.close()
 }
 
-test "in every round of the first twelve cases, the page shows the ears and deals that the model does" {
+test "in every round of the cases for two, the page shows the ears and deals that the model does" {
   set_time_limit(300s)
-  for case in cases.all[..12] {
-    play_beside_the_model(case.name, case.puzzle.setup, case.puzzle.truth)
-  }
+  for name in case_names(false) { play_beside_the_model(name) }
 }
 
 test "the page agrees with the model in the cases with Lynx" {
   set_time_limit(300s)
-  for case in cases.all[12..] {
-    play_beside_the_model(case.name, case.puzzle.setup, case.puzzle.truth)
-  }
+  for name in case_names(true) { play_beside_the_model(name) }
+}
+
+fn play_a_dealt_puzzle(length: chance.Length, has_lynx: Bool, seed: Int) {
+  dealt = chance.surprise(length, has_lynx, seed, _ => true) else panic("there's no puzzle")
+  name = links.name_of(dealt)
+  expect puzzle_named(name) == dealt.puzzle
+  play_beside_the_model(name)
 }
 
 test "the page agrees with the model on dealt puzzles too" {
   set_time_limit(300s)
   for length in chance.Length.all {
-    for seed in 0..3 {
-      listing = chance.surprise(length, false, seed, _ => true) else panic("there's no puzzle")
-      play_beside_the_model(links.name_of(listing), listing.puzzle.setup, listing.puzzle.truth)
-    }
+    for seed in 0..3 { play_a_dealt_puzzle(length, false, seed) }
   }
 }
 
 test "the page agrees with the model on dealt puzzles with Lynx" {
   set_time_limit(300s)
-  for length in chance.Length.all {
-    listing = chance.surprise(length, true, 0, _ => true) else panic("there's no puzzle")
-    play_beside_the_model(links.name_of(listing), listing.puzzle.setup, listing.puzzle.truth)
-  }
+  for length in chance.Length.all { play_a_dealt_puzzle(length, true, 0) }
 }

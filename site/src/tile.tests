@@ -1,27 +1,27 @@
 import test_tabs { BrowserTab, css, open_blank_tab, open_tab }
-import ./knowledge { Ears }
-import ./model { Model }
-import ./playing {
-  cell, click_cells, ears_on, labels, play_to_the_end, puzzle_named, set_table_with_lynx,
-  solve_first_case,
-}
 import ./cases
+import ./helpers { initials }
+import ./playing {
+  cell, choice, click_cells, ears_on, finish_round, model_of, play_to_the_end, set_table_with_lynx,
+  solve_first_case, store_records, tile_of,
+}
+import ./record { Record }
 
 with test_tabs
 
-// The tile with this number, in whichever list is open.
+// The tile in this place, in whichever list is open.
 fn tile(number: Int) -> Text { "dialog li:nth-child({number}) > a" }
 
-fn line_of(tab: BrowserTab, number: Int) -> Text? { tab.texts(css("{tile(number)} .line")).first() }
+fn line_of(tab: BrowserTab, selector: Str) -> Text? { tab.texts(css("{selector} .line")).first() }
 
-fn stars_of(tab: BrowserTab, number: Int) -> Int { tab.count(css("{tile(number)} .won")) }
+fn stars_of(tab: BrowserTab, selector: Str) -> Int { tab.count(css("{selector} .won")) }
 
 fn marked(tab: BrowserTab) -> List<Text> { tab.texts(css("dialog a[aria-current] b")) }
 
 // Opens Cases for just long enough to read one line.
-fn case_line(tab: BrowserTab, number: Int) -> Text? {
+fn case_line(tab: BrowserTab, name: Str) -> Text? {
   tab.click("Cases")
-  line = line_of(tab, number)
+  line = line_of(tab, tile_of(name))
   tab.click("Close")
   line
 }
@@ -30,64 +30,66 @@ test "a solved case's tile names its deal, and one that was only looked at has n
   tab = open_tab("/")
   solve_first_case(tab)
   tab.click("Cases")
-  expect stars_of(tab, 1) == 3 and tab.texts(css("{tile(1)} small")) == ["6 deals, 2 rounds"]
-  expect line_of(tab, 1) == "It was 1 & 2" and line_of(tab, 2) is none
-  expect ears_on(tab, tile(1)) == ["H.", "HF"] and ears_on(tab, tile(2)) == ["..", "2"]
-  expect tab.name_of(css(tile(1)))
+  (solved, unsolved) = (tile_of("the-tell"), tile_of("two-quiet-ears"))
+  expect stars_of(tab, solved) == 3 and tab.texts(css("{solved} small")) == ["6 deals, 2 rounds"]
+  expect line_of(tab, solved) == "It was 1 & 2" and line_of(tab, unsolved) is none
+  expect ears_on(tab, solved) == ["H-", "HF"] and ears_on(tab, unsolved) == ["--", "2"]
+  expect tab.name_of(css(solved))
     == "1. The tell 6 deals, 2 rounds 3 of 3 stars It was 1 & 2 "
       + "Round 1: only Hare’s ear twitches. Round 2: both ears twitch."
 
-  tab.click(css(tile(2)))
+  tab.click(css(unsolved))
   tab.hover(cell("2 & 3"))
   tab.reload()
-  expect case_line(tab, 2) is none and case_line(tab, 1) == "It was 1 & 2"
+  expect case_line(tab, "two-quiet-ears") is none and case_line(tab, "the-tell") == "It was 1 & 2"
 }
 
 test "a cross, a hint or a finished round puts the round on the tile, through a reload" {
   tab = open_tab("/?case=word-gets-round")
   click_cells(tab, ["1 & 2"])
-  expect case_line(tab, 3) == "Round 1 of 3"
+  expect case_line(tab, "word-gets-round") == "Round 1 of 3"
   tab.click("Undo")
-  expect case_line(tab, 3) is none
+  expect case_line(tab, "word-gets-round") is none
   tab.press("h")
-  expect case_line(tab, 3) == "Round 1 of 3"
+  expect case_line(tab, "word-gets-round") == "Round 1 of 3"
 
   tab.visit("/?case=lynx-knows")
-  puzzle = cases.all[13].puzzle
-  click_cells(tab, labels(Model(puzzle.setup, puzzle.truth).going(0)))
-  tab.click("Next round")
-  expect case_line(tab, 14) == "Round 2 of 4"
+  finish_round(tab, model_of("lynx-knows"), 0)
+  expect case_line(tab, "lynx-knows") == "Round 2 of 4"
   tab.reload()
-  expect case_line(tab, 3) == "Round 1 of 3" and case_line(tab, 14) == "Round 2 of 4"
+  expect case_line(tab, "word-gets-round") == "Round 1 of 3"
+    and case_line(tab, "lynx-knows") == "Round 2 of 4"
 }
 
 test "a slip keeps the line when its cross has gone, and a blank check isn't one" {
   tab = open_tab("/")
   tab.click("Next round")
-  expect case_line(tab, 1) is none
+  expect case_line(tab, "the-tell") is none
   click_cells(tab, ["1 & 2"])
   tab.click("Next round")
   tab.click("Undo")
-  expect case_line(tab, 1) == "Round 1 of 2"
+  expect case_line(tab, "the-tell") == "Round 1 of 2"
 }
 
 test "Cases follows another tab's play, and keeps its own mark" {
   (idle, busy) = (open_tab("/?case=two-quiet-ears"), open_tab("/?case=the-tell"))
   idle.click("Cases")
-  expect line_of(idle, 1) is none
+  expect line_of(idle, tile_of("the-tell")) is none
   solve_first_case(busy)
-  expect line_of(idle, 1) == "It was 1 & 2" and marked(idle) == ["2. Two quiet ears"]
+  expect line_of(idle, tile_of("the-tell")) == "It was 1 & 2"
+    and marked(idle) == ["2. Two quiet ears"]
 }
 
 test "after Play again, a tile keeps its stars and hides the deal and the later ears" {
   tab = open_tab("/")
   solve_first_case(tab)
   tab.click("Play again")
-  expect case_line(tab, 1) is none
+  expect case_line(tab, "the-tell") is none
   click_cells(tab, ["1 & 1"])
   tab.click("Cases")
-  expect line_of(tab, 1) == "Round 1 of 2" and stars_of(tab, 1) == 3
-  expect ears_on(tab, tile(1)) == ["H.", "2"]
+  expect line_of(tab, tile_of("the-tell")) == "Round 1 of 2"
+    and stars_of(tab, tile_of("the-tell")) == 3
+  expect ears_on(tab, tile_of("the-tell")) == ["H-", "2"]
 }
 
 test "a record that doesn't fit its puzzle is read as the puzzle reads it" {
@@ -100,20 +102,21 @@ test "a record that doesn't fit its puzzle is read as the puzzle reads it" {
   )
   tab.visit("/")
   tab.click("Cases")
-  expect [1, 2, 3].map(number => line_of(tab, number)) == [none, none, some("Round 1 of 3")]
+  expect ["the-tell", "two-quiet-ears", "word-gets-round"].map(name => line_of(tab, tile_of(name)))
+    == [none, none, some("Round 1 of 3")]
 }
 
 const sixth = "gap.product.sum.hare_lower.1.7.6"
 
 test "New deal numbers its tiles as their links are, and marks the one on the screen" {
   tab = open_tab("/?case={sixth}")
-  play_to_the_end(tab, puzzle_named(sixth))
+  play_to_the_end(tab, sixth)
   set_table_with_lynx(tab, [])
   expect tab.texts(css(".tile b")) == List.filled_by(6, at => "Puzzle {at + 1}")
   expect marked(tab) == ["Puzzle 6"] and tab.texts(css("{tile(6)} small")) == ["3 rounds"]
-  expect line_of(tab, 6) == "It was 3 & 5" and ears_on(tab, tile(6)) == [".F.", ".FL", "HFL"]
+  expect line_of(tab, tile(6)) == "It was 3 & 5" and ears_on(tab, tile(6)) == ["-F-", "-FL", "HFL"]
   for number in 1..=5 {
-    expect line_of(tab, number) is none
+    expect line_of(tab, tile(number)) is none
     expect tab.attribute(css(tile(number)), "href")
       == "?case=gap.product.sum.hare_lower.1.7.{number}"
   }
@@ -122,57 +125,47 @@ test "New deal numbers its tiles as their links are, and marks the one on the sc
   expect tab.is_focused(css(tile(2))) and tab.count(css(".tile :is(a, [tabindex])")) == 0
 
   // The sixth puzzle of another table is another puzzle.
-  tab.type(css(".choices label:nth-child(1) select"), "product")
-  tab.type(css(".choices label:nth-child(2) select"), "gap")
+  tab.type(choice(1), "product")
+  tab.type(choice(2), "gap")
   expect tab.count(css(tile(6))) == 1 and tab.count(css(".tile .line, .tile[aria-current]")) == 0
 }
 
 test "a case has the same tile in New deal as in Cases" {
-  tab = open_tab("/?case=three-at-the-table")
-  play_to_the_end(tab, cases.all[12].puzzle)
+  name = "three-at-the-table"
+  tab = open_tab("/?case={name}")
+  play_to_the_end(tab, name)
   set_table_with_lynx(tab, ["sum", "product", "gap", "1", "4", "hare_no_higher"])
   expect tab.count(css(".tile")) == 4 and marked(tab) == ["Puzzle 2"]
-  expect stars_of(tab, 2) == 3 and line_of(tab, 2) == "It was 2 & 3"
+  expect stars_of(tab, tile(2)) == 3 and line_of(tab, tile(2)) == "It was 2 & 3"
   ears = ears_on(tab, tile(2))
   tab.click("Close")
   tab.click("Cases")
-  expect stars_of(tab, 13) == 3 and line_of(tab, 13) == "It was 2 & 3"
-  expect ears.size == 2 and ears_on(tab, tile(13)) == ears
+  expect stars_of(tab, tile_of(name)) == 3 and line_of(tab, tile_of(name)) == "It was 2 & 3"
+  expect ears.size == 2 and ears_on(tab, tile_of(name)) == ears
 }
 
 test "New deal's list follows another tab's play, and has it after a reload" {
   (idle, busy) = (open_tab("/"), open_tab("/?case={sixth}"))
   set_table_with_lynx(idle, [])
   busy.press("i")
-  expect line_of(idle, 6) == "Round 1 of 3" and marked(idle).is_empty()
+  expect line_of(idle, tile(6)) == "Round 1 of 3" and marked(idle).is_empty()
   busy.press("i")
-  expect line_of(idle, 6) is none
-  play_to_the_end(busy, puzzle_named(sixth))
-  expect line_of(idle, 6) == "It was 3 & 5" and stars_of(idle, 6) == 3
+  expect line_of(idle, tile(6)) is none
+  play_to_the_end(busy, sixth)
+  expect line_of(idle, tile(6)) == "It was 3 & 5" and stars_of(idle, tile(6)) == 3
   idle.reload()
   set_table_with_lynx(idle, [])
-  expect line_of(idle, 6) == "It was 3 & 5" and stars_of(idle, 6) == 3
-}
-
-fn initials(ears: Ears) -> Text {
-  lynx = match ears.lynx {
-    none => ""
-    some(true) => "L"
-    some(false) => "."
-  }
-
-  "{if ears.hare { "H" } else { "." }}{if ears.fox { "F" } else { "." }}{lynx}"
+  expect line_of(idle, tile(6)) == "It was 3 & 5" and stars_of(idle, tile(6)) == 3
 }
 
 test "in every round of every case, the tile agrees with the model and with the pad" {
   set_time_limit(300s)
   for at, case in cases.all {
-    (tab, model) = (open_tab("/?case={case.name}"), Model(case.puzzle.setup, case.puzzle.truth))
+    (tab, model) = (open_tab("/?case={case.name}"), model_of(case.name))
     count = model.round_count()
     tab.click("Cases")
     for done in 0..=count {
-      record = `{"rounds_done": ` + "{done}" + `, "has_had_hint": true}`
-      tab.store(:local, "twitching-ear", `{"records": {"` + case.name + `": ` + record + "}}")
+      store_records(tab, [case.name], Record { rounds_done: done, has_had_hint: true })
       expect ears_on(tab, tile(at + 1)) == List.filled_by(count, round => if round <= done {
         initials(model.ears(round))
       } else {
@@ -184,7 +177,7 @@ test "in every round of every case, the tile agrees with the model and with the 
         round => tab.attribute(css(".rounds li:nth-child({round + 1}) svg"), "aria-label") else "",
       )
       expect tab.name_of(css("{tile(at + 1)} .small-rounds")) == history.join(". ") + "."
-      expect line_of(tab, at + 1)
+      expect line_of(tab, tile(at + 1))
         == if done < count {
           tab.texts(css(".rounds h3"))[0]
         } else {
