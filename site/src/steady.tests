@@ -1,6 +1,7 @@
 // Making or rubbing out a cross never moves the grid.
 import random
 import test_tabs { BoundingBox, BrowserTab, css, open_blank_tab, open_tab }
+import ./mouse { Stop, hold, move_through }
 import ./playing { cell, cells_that_are, click_cells }
 
 with test_tabs
@@ -12,12 +13,14 @@ fn scroll_to_the_bottom(tab: BrowserTab) { tab.scroll_by(css(".cells"), 0.0, 500
 // Drags along a row, this many pixels above the cells' middles, and watches the grid all the way.
 fn drag_steadily(tab: BrowserTab, labels: [Text], above: F64 = 0.0) {
   (grid, size) = (grid_box(tab), tab.bounding_box(cell(labels[0])))
-  for at, label in labels {
-    tab.point_at(cell(label), size.width / 2.0, size.height / 2.0 - above)
-    if at == 0 { tab.pointer_down() }
+  path = labels.map(label => Stop.at(cell(label), size.width / 2.0, size.height / 2.0 - above))
+  hold(tab, path[..1])
+  for stop in path[1..] {
     expect grid_box(tab) == grid
+    move_through(tab, [stop])
   }
 
+  expect grid_box(tab) == grid
   tab.pointer_up()
   expect grid_box(tab) == grid
 }
