@@ -1,8 +1,8 @@
 // A chance deal is never a case, the puzzle on the screen or one that's been begun, in any seating.
-// Each test begins all the puzzles but one, so that chance has to show what it counts as new.
-import test_tabs { BrowserTab, css, open_tab }
+// A test that begins all the puzzles but one makes chance show what it counts as new.
+import test_tabs { BrowserTab, css, open_tab, role }
 import ./deals { Deal, Deck }
-import ./playing { choice, click_cells, puzzle_named, store_records, tile_of }
+import ./playing { choice, click_cells, lynx_switch, puzzle_named, store_records, tile_of }
 import ./record { Record }
 
 with test_tabs
@@ -44,7 +44,7 @@ fn begin_all_but(tab: BrowserTab, seatings: Map<Identity, List<Text>>, spared: I
 // Returns the link that's dealt, or none if the page says that there's none left.
 fn take_a_chance(tab: BrowserTab, length: Length, has_lynx: Bool) -> Text? {
   tab.click("New deal")
-  if tab.is_checked("Lynx joins the table") != has_lynx { tab.click("Lynx joins the table") }
+  if tab.is_checked(lynx_switch) != has_lynx { tab.click(lynx_switch) }
   tab.click("{length.title} {length.rounds}")
   if tab.count(css("dialog")) == 0 { return copy tab.address().cut('=').1 }
   expect tab.has_text(css("dialog"), "There are no new {length.name} puzzles")
@@ -131,6 +131,83 @@ test "a check with no crosses begins a puzzle too, though its tile looks untouch
   tab.type("Highest card", "9")
   tab.type("House rule", "Hare’s card is never the higher")
   expect tab.count(css(tile_of(name))) == 1 and tab.count(css(".tile .line")) == 0
+}
+
+test "a chance deal has the length that was asked for, and its address brings it back" {
+  tab = open_tab("/")
+  tab.click("New deal")
+  tab.click("Long 5 rounds or more")
+  expect tab.is_visible("A fresh deal") and not tab.is_visible(role(:dialog))
+  expect tab.count(css(".rounds li")) >= 5
+
+  friend = open_tab(tab.address(), browser: "friend")
+  expect friend.texts(css(".pad")) == tab.texts(css(".pad"))
+  expect friend.texts(css(".seat")) == tab.texts(css(".seat"))
+}
+
+test "the switch starts off, and decides whether a chance deal has Lynx" {
+  tab = open_tab("/")
+  tab.click("New deal")
+  expect not tab.is_checked(lynx_switch) and tab.count(css(".choices select")) == 5
+  tab.click(lynx_switch)
+  tab.click("Long 5 rounds or more")
+  expect tab.is_visible("A fresh deal") and tab.count(css(".seat")) == 3
+  expect tab.count(css(".rounds li")) >= 5
+
+  tab.click("New deal")
+  tab.click(lynx_switch)
+  tab.click("Short 2 rounds")
+  expect tab.count(css(".seat")) == 2 and tab.count(css(".rounds li")) == 2
+}
+
+test "a chance deal is never one that has been begun, and the page says when none is left" {
+  set_time_limit(180s)
+  var names = List<Text>()
+  _ = surprise(:long, false, 0, listing => {
+    names.push(links.name_of(listing))
+    false
+  })
+
+  tab = open_tab("/")
+  store_records(tab, names, Record {})
+  tab.reload()
+  tab.click("New deal")
+  tab.click("Long 5 rounds or more")
+  expect tab.is_visible("There are no new long puzzles left to deal you. Well done!")
+
+  // There are still some with Lynx.
+  tab.click(lynx_switch)
+  expect not tab.has_text(role(:dialog), "Well done!")
+  tab.click("Long 5 rounds or more")
+  expect tab.is_visible("A fresh deal")
+}
+
+// The cases with five rounds or more and no Lynx, with Hare's and Fox's facts swapped.
+const long_cases_reseated: List<Text> = [
+  "sum.last_digit.hare_no_higher.2.6.9", "score.product.anything.1.6.5",
+  "sum.multiple.hare_no_higher.1.9.6", "product.sum.hare_no_higher.1.9.8",
+]
+
+test "chance has 39 long deals for two, none of them a case or an earlier one in other seats" {
+  set_time_limit(300s)
+  tab = open_tab("/")
+  var dealt = List<Text>()
+  for count in 0..39 {
+    if count == 20 { tab.reload() }
+    tab.click("New deal")
+    tab.click("Long 5 rounds or more")
+    name = copy tab.address().cut('=').1 else panic("the address names no puzzle")
+    parts = name.split('.').list()
+    swapped = ([parts[1], parts[0]] + parts[2..]).join(".")
+    expect tab.is_visible("A fresh deal") and not long_cases_reseated.has(name)
+    expect not dealt.has(name) and not dealt.has(swapped)
+    dealt.push(name)
+    tab.press_in(css(".cell[tabindex='0']"), "space")
+  }
+
+  tab.click("New deal")
+  tab.click("Long 5 rounds or more")
+  expect tab.is_visible("There are no new long puzzles left to deal you. Well done!")
 }
 
 test "a surprise has the length that was asked for, and isn't one that's unwanted" {

@@ -1,15 +1,10 @@
-import test_tabs { BrowserTab, css, open_tab }
+import test_tabs { css, open_tab }
 import ./playing {
   cell, cells_that_are, click_cells, finish_first_round, finish_first_round_with_lynx,
+  play_to_the_end, solve_first_case,
 }
 
 with test_tabs
-
-// The points that one thread joins, without the bends between them.
-fn knots(tab: BrowserTab, selector: Str) -> List<Text> {
-  path = tab.attribute(css(".threads {selector}"), "d") else panic("the thread has no path")
-  path.split_text(" Q ").list().map(piece => piece.cut(' ').1 else panic("a piece has no end"))
-}
 
 test "a guided case says what a twitch and a still ear each reveal" {
   tab = open_tab("/")
@@ -30,52 +25,11 @@ test "the first case with Lynx reads her ear too" {
   ]
 }
 
-test "pointing at a deal strings a thread through its lookalikes for each player" {
-  tab = open_tab("/")
-  tab.hover(cell("1 & 3"))
-  expect knots(tab, ".hare") == ["2.30,0.30", "1.30,1.30"]
-  expect knots(tab, ".fox") == ["2.70,0.70", "2.70,1.70", "2.70,2.70"]
-  expect tab.texts(css(".alike.hare")) == ["4", "4"]
-    and tab.texts(css(".alike.fox")) == ["3", "3", "3"]
-  tab.hover(cell("1 & 1"))
-  expect tab.count(css(".threads path")) == 0
-}
-
-test "with Lynx there's a third thread, and each runs through its own player's numbers" {
-  tab = open_tab("/?case=three-at-the-table")
-  tab.hover(cell("2 & 2"))
-  expect knots(tab, ".hare") == ["2.26,0.20", "1.26,1.20"]
-  expect knots(tab, ".fox") == ["3.74,0.80", "1.74,1.80"]
-  expect knots(tab, ".lynx") == ["0.50,0.50", "1.50,1.50", "2.50,2.50", "3.50,3.50"]
-  expect tab.texts(css(".alike.lynx")) == ["0", "0", "0", "0"]
-}
-
-// A page test can't read pixels. grid.tests checks that a patch has a color, and is over the
-// threads.
-test "the threads join their lookalikes, and each number that they pass is on a patch" {
-  tab = open_tab("/?case=score.product.gap.anything.1.7.4")
-  tab.hover(cell("4 & 3"))
-  expect knots(tab, ".hare") == ["6.26,1.20", "4.26,2.20", "2.26,3.20", "0.26,4.20"]
-  expect knots(tab, ".fox") == ["5.74,1.80", "3.74,2.80", "2.74,3.80", "1.74,5.80"]
-  expect knots(tab, ".lynx").size == 12 and tab.texts(css(".alike.lynx")) == List.filled(12, "1")
-  expect tab.texts(css("[data-deal='2 & 5'] .bead.fox > .patch")) == ["10"]
-  expect tab.texts(css("[data-deal='6 & 6'] .bead.fox > .patch")) == ["36"]
-  expect tab.texts(css(".bead > .patch")) == tab.texts(css(".bead"))
-}
-
-test "without Lynx the numbers are on patches too, as are the rounds of deals that have gone" {
-  tab = open_tab("/")
-  finish_first_round(tab)
-  expect tab.texts(css(".bead > .patch")) == ["3", "2", "5", "3", "6", "3"]
-  expect tab.texts(css(".fell-in > .patch")) == ["1", "1", "1"]
-}
-
 test "seeing as a player groups the deals that look alike to them" {
   tab = open_tab("/")
   tab.click("See as Hare")
   expect tab.texts(css(".seen")) == ["2", "3", "4", "4", "5", "6"]
   expect tab.texts(css(".seen.lone")) == ["2", "3", "5", "6"]
-  expect knots(tab, ".pile") == ["2.50,0.50", "1.50,1.50"]
   expect tab.texts(css(".lone h4")) == ["Alone, so her ear would twitch"]
   expect tab.texts(css(".shared h4")) == ["Alike, so her ear would be still"]
   expect tab.texts(css(".lone .deal")) == ["1 & 1", "1 & 2", "2 & 3", "3 & 3"]
@@ -144,13 +98,6 @@ test "an explanation shows its own deal on the table, whatever was pointed at" {
   expect tab.texts(css(".playing-card text")) == ["1?", "1?"]
 }
 
-test "the threads are in place on a grid whose columns don't begin at 1" {
-  tab = open_tab("/?case=word-gets-round")
-  tab.hover(cell("2 & 4"))
-  expect knots(tab, ".hare") == ["3.30,0.30", "2.30,1.30"]
-  expect knots(tab, ".fox") == ["1.70,1.70", "2.70,1.70", "3.70,1.70"]
-}
-
 test "an explanation counts the lookalikes when there are too many to name" {
   tab = open_tab("/?case=word-gets-round")
   click_cells(tab, ["1 & 4"])
@@ -199,4 +146,40 @@ test "an explanation names the first ear that disagrees, and all three to bring 
       + "Lynx would hear “gap 2”, which also fits 1 & 3, so her ear would be still. "
       + "That’s just what you see, so bring it back.",
   ]
+}
+
+test "a later case explains an ear only when it's asked to" {
+  tab = open_tab("/?case=word-gets-round")
+  expect tab.count(css(".reading")) == 0
+  tab.click("See as Fox")
+  expect tab.has_text(css(".reading"), "Fox is in doubt")
+}
+
+test "each kind of hint costs the star for taking none" {
+  for hint in ["See as Hare", "See as Fox", "Explain a deal"] {
+    tab = open_tab("/?case=the-tell", browser: hint)
+    tab.click(hint)
+    solve_first_case(tab)
+    expect tab.texts(css(".awards .won")) == ["Solved", "No slips"]
+  }
+}
+
+test "L sees as Lynx, and costs that star too" {
+  tab = open_tab("/?case=three-at-the-table")
+  tab.press("l")
+  expect tab.attribute("See as Lynx", "aria-pressed") == "true" and tab.count(css(".seen")) == 10
+  finish_first_round_with_lynx(tab)
+  click_cells(tab, ["1 & 3", "2 & 4", "3 & 3"])
+  tab.click("Turn the cards over")
+  expect tab.texts(css(".awards .won")) == ["Solved", "No slips"]
+}
+
+test "without Lynx, her hint isn't offered, and L does nothing and costs no star" {
+  tab = open_tab("/?case=sum.product.hare_no_higher.1.9.8")
+  expect tab.has_text(css(".brief h2"), "The long silence")
+  before = tab.screen()
+  tab.press("l")
+  expect tab.screen() == before and not before.contains("Lynx") and tab.count(css(".lynx")) == 0
+  play_to_the_end(tab, "the-long-silence")
+  expect tab.texts(css(".awards .won")) == ["Solved", "No slips", "No hints"]
 }

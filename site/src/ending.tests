@@ -1,7 +1,5 @@
 import test_tabs { css, open_tab }
-import ./playing {
-  cells_that_are, click_cells, finish_first_round_with_lynx, play_to_the_end, solve_first_case,
-}
+import ./playing { cells_that_are, click_cells, play_to_the_end, solve_first_case }
 
 with test_tabs
 
@@ -84,35 +82,6 @@ test "playing again starts afresh, and a worse result doesn't take stars away" {
   expect tab.texts(css(".awards .won")) == ["Solved", "No hints"]
   tab.click("Cases")
   expect tab.count(css(".casebook .won")) == 3
-}
-
-test "each kind of hint costs the star for taking none" {
-  for hint in ["See as Hare", "See as Fox", "Explain a deal"] {
-    tab = open_tab("/?case=the-tell", browser: hint)
-    tab.click(hint)
-    solve_first_case(tab)
-    expect tab.texts(css(".awards .won")) == ["Solved", "No slips"]
-  }
-}
-
-test "L sees as Lynx, and costs that star too" {
-  tab = open_tab("/?case=three-at-the-table")
-  tab.press("l")
-  expect tab.attribute("See as Lynx", "aria-pressed") == "true" and tab.count(css(".seen")) == 10
-  finish_first_round_with_lynx(tab)
-  click_cells(tab, ["1 & 3", "2 & 4", "3 & 3"])
-  tab.click("Turn the cards over")
-  expect tab.texts(css(".awards .won")) == ["Solved", "No slips"]
-}
-
-test "without Lynx, her hint isn't offered, and L does nothing and costs no star" {
-  tab = open_tab("/?case=sum.product.hare_no_higher.1.9.8")
-  expect tab.has_text(css(".brief h2"), "The long silence")
-  before = tab.screen()
-  tab.press("l")
-  expect tab.screen() == before and not before.contains("Lynx") and tab.count(css(".lynx")) == 0
-  play_to_the_end(tab, "the-long-silence")
-  expect tab.texts(css(".awards .won")) == ["Solved", "No slips", "No hints"]
 }
 
 test "a puzzle of one round goes straight to its ending, and its tile says so" {

@@ -1,9 +1,9 @@
-// The page has to fit a phone that's 360 pixels wide.
-import test_tabs { BoundingBox, BrowserTab, css, open_tab }
+// The page has to fit a phone that's 360 pixels wide, and not scroll sideways on a smaller one.
+import test_tabs { BoundingBox, BrowserTab, css, open_tab, role }
 import ./cases
 import ./playing {
-  cell, cells_that_are, ears_on, finish_first_round, finish_round, model_of, set_table_with_lynx,
-  store_records,
+  cell, cells_that_are, ears_on, finish_first_round, finish_round, lynx_switch, model_of,
+  set_table_with_lynx, store_records,
 }
 import ./record { Record }
 
@@ -102,7 +102,7 @@ test "New deal keeps its full width, with Lynx or without" {
   tab = open_phone("three-at-the-table")
   tab.click("New deal")
   for _ in [true, false] {
-    tab.click("Lynx joins the table")
+    tab.click(lynx_switch)
     expect tab.bounding_box(css(".choices")).width == tab.bounding_box(css(".new-deal")).width
     expect not tab.overflows_horizontally(css("dialog, dialog label"))
   }
@@ -144,4 +144,16 @@ test "Cases fits, with a line on every tile" {
   tab.click("Cases")
   expect tab.count(css(".tile .line")) == 15
   expect_tiles_fit(tab, [".tile > svg", "b", "small"])
+}
+
+test "the largest grid, its hints and the dialogs all fit a small phone" {
+  tab = open_tab("/?case=the-long-silence")
+  tab.resize(340, 700)
+  tab.click("See as Hare")
+  expect not tab.overflows_horizontally(css("html")) and not tab.overflows_horizontally(css(".pad"))
+  for panel in ["Cases", "New deal", "How to play"] {
+    tab.click(panel)
+    expect not tab.overflows_horizontally(role(:dialog))
+    tab.click("Close")
+  }
 }

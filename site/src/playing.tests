@@ -100,13 +100,15 @@ pub fn ears_on(tab: BrowserTab, tile: Str) -> List<Text> {
   drawn
 }
 
+pub const lynx_switch = "Lynx joins the table"
+
 // New deal's field with this number, counting from Hare's fact.
 pub fn choice(number: Int) -> Text { css(".choices label:nth-child({number}) select") }
 
 // Opens New deal, seats Lynx, and chooses the three facts, the two cards and the house rule.
 pub fn set_table_with_lynx(tab: BrowserTab, choices: [Str]) {
   tab.click("New deal")
-  tab.click("Lynx joins the table")
+  tab.click(lynx_switch)
   for at, chosen in choices { tab.type(choice(at + 1), chosen) }
 }
 

@@ -113,3 +113,46 @@ test "a record that's null is left out, and text that's cut short isn't read at 
 test "a record with no fields is read as a new one" {
   expect read_progress(`{"records": {"the-tell": {}}}`)?.records.get("the-tell") == Record {}
 }
+
+test "two tabs don't overwrite each other's cases" {
+  (first, second) = (open_tab("/?case=the-tell"), open_tab("/?case=two-quiet-ears"))
+  click_cells(first, ["1 & 1"])
+  click_cells(second, ["4 & 4"])
+  click_cells(first, ["2 & 2"])
+  first.reload()
+  second.reload()
+  expect cells_that_are(first, "crossed") == ["1 & 1", "2 & 2"]
+  expect cells_that_are(second, "crossed") == ["4 & 4"]
+}
+
+test "the page can be played when what's saved is damaged, or nothing can be saved" {
+  tab = open_blank_tab()
+  tab.store(:local, "twitching-ear", `{"records": {"the-tell": {"best_stars": 9}}}`)
+  tab.set_storage_full(true)
+  tab.visit("/")
+  solve_first_case(tab)
+  expect cells_that_are(tab, "found") == ["1 & 2"]
+}
+
+// This is what browsers have already saved, so don't edit it to suit a change.
+test "places and stars that were saved earlier are still found" {
+  tab = open_blank_tab()
+  tab.store(
+    :local,
+    "twitching-ear",
+    `{"records": {"two-quiet-ears": {"best_stars": 1}, "gap.product.hare_lower.1.8.2": {"best_stars": 2}, `
+      + `"the-tell": {"rounds_done": 1, "crossed": [{"hare": 2, "fox": 3}], `
+      + `"has_slipped": true, "has_had_hint": false, "best_stars": 0}}}`,
+  )
+  tab.visit("/")
+  expect tab.is_visible("Round 2 of 2") and cells_that_are(tab, "crossed") == ["2 & 3"]
+  click_cells(tab, ["3 & 3"])
+  tab.click("Turn the cards over")
+  expect tab.texts(css(".awards .won")) == ["Solved", "No hints"]
+
+  tab.click("Cases")
+  expect tab.name_of(css("{tile_of("two-quiet-ears")} .stars")) == "1 of 3 stars"
+  tab.click("Close")
+  tab.click("New deal")
+  expect tab.name_of(css("dialog li:nth-child(2) .stars")) == "2 of 3 stars"
+}

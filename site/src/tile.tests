@@ -217,3 +217,15 @@ test "looking at the lists saves nothing, and costs no star" {
   solve_first_case(tab)
   expect tab.texts(css(".awards .won")) == ["Solved", "No slips", "No hints"]
 }
+
+test "the list shows each case's size and stars, and a reload doesn't hide a hint" {
+  tab = open_tab("/")
+  tab.click("See as Fox")
+  tab.reload()
+  solve_first_case(tab)
+  tab.click("Cases")
+  expect tab.texts(css("{tile_of("the-tell")} small")) == ["6 deals, 2 rounds"]
+  expect tab.texts(css("{tile_of("the-long-silence")} small")) == ["45 deals, 9 rounds"]
+  expect tab.name_of(css("{tile_of("the-tell")} .stars")) == "2 of 3 stars"
+  expect tab.count(css(".casebook .won")) == 2
+}
