@@ -1,6 +1,6 @@
 // A drag marks just the deals that it goes over, at any speed.
 import random
-import test_tabs { BoundingBox, BrowserTab, css, open_tab, wait }
+import test_tabs { BoundingBox, BrowserTab, css, open_blank_tab, open_tab, wait }
 import ./deals { Deck }
 import ./mouse { Stop, drag, hold, move_through, over }
 import ./playing { cell, cells_that_are, click_cells, finish_first_round, finish_round, model_of }
@@ -145,6 +145,16 @@ test "a drag can't begin on a deal that has gone, but it can pass over one" {
   drag(tab, over(["1 & 2", "1 & 3", "3 & 3"]))
   expect cells_that_are(tab, "crossed") == ["1 & 2", "2 & 3", "3 & 3"]
   expect tab.texts(css(".tally")) == ["3 of 3 crossed out"]
+}
+
+test "a finger that lands during a drag doesn't end it" {
+  tab = open_blank_tab()
+  tab.add_touch_screen()
+  tab.visit("/")
+  hold(tab, over(["1 & 1", "1 & 2"]))
+  tab.finger_down(cell("3 & 3"), 20.0, 20.0)
+  move_through(tab, over(["1 & 3"]))
+  expect cells_that_are(tab, "crossed") == ["1 & 1", "1 & 2", "1 & 3"]
 }
 
 // The rest judges a drag from where the cells are drawn, by looking at every half pixel of the way.

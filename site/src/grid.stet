@@ -1,35 +1,34 @@
 // The grid of deals, with a row for each card that Hare may have and a column for each of Fox's.
 import ./deals { Card, Deal }
 import ./game { game }
+import ./geometry { Layout }
 import ./hints
 import ./knowledge { Player }
 import ./pencil { cell_id, pencil }
-import ./stroke
 import ./threads { Threads, hue_of }
 
 type Standing = open | crossed | gone | found
 
 pub view Grid(game: game) {
   live deck = game.attempt.puzzle.setup.deck
-  live hand = pencil(game)
-  live rows = @deck.hare_cards()
-  live columns = @deck.fox_cards()
+  live layout = Layout(@deck)
+  live hand = pencil(game, @layout)
   live lit: Deal? = game.attempt.answer() else game.pointed
 
   <div
     class="board"
-    class.roomy={@columns.size <= 4}
-    class.dense={@columns.size > 6}
+    class.roomy={@layout.columns.size <= 4}
+    class.dense={@layout.columns.size > 6}
     class.three={game.has_lynx}
     class.solved={game.attempt.is_solved()}
     data-lens={game.lens?.name}
-    style.--rows={@rows.size}
-    style.--columns={@columns.size}
-    style.--cell-margin={stroke.cell_margin}
-    style.--cell-radius={stroke.cell_radius}
+    style.--rows={@layout.rows.size}
+    style.--columns={@layout.columns.size}
+    style.--cell-margin={geometry.cell_margin}
+    style.--cell-radius={geometry.cell_radius}
   >
-    <Axis player={:fox} cards={@columns} lit={@lit?.fox}/>
-    <Axis player={:hare} cards={@rows} lit={@lit?.hare}/>
+    <Axis player={:fox} cards={@layout.columns} lit={@lit?.fox}/>
+    <Axis player={:hare} cards={@layout.rows} lit={@lit?.hare}/>
     <div
       class="cells"
       role="group"
@@ -37,8 +36,8 @@ pub view Grid(game: game) {
       on.keydown={@hand.steer(event)}
       on.pointerleave={game.point_at(none)}
     >
-      for hare in @rows {
-        for fox in @columns {
+      for hare in @layout.rows {
+        for fox in @layout.columns {
           deal = Deal { hare, fox }
           if @deck.allows(deal) {
             <Cell game={game} hand={@hand} deal={deal}/>
@@ -47,12 +46,7 @@ pub view Grid(game: game) {
           }
         }
       }
-      <Threads
-        game={game}
-        corner={Deal { hare: @rows[0], fox: @columns[0] }}
-        rows={@rows.size}
-        columns={@columns.size}
-      />
+      <Threads game={game} layout={@layout}/>
     </div>
   </div>
 }

@@ -4,14 +4,13 @@ import page
 import ./cursor
 import ./deals { Deal }
 import ./game { game }
-import ./stroke { Spot, Stroke, is_in_cell, is_on_the_way }
+import ./geometry { Layout, Point }
+import ./stroke { Stroke }
 
 pub fn cell_id(deal: Deal) -> HtmlName { "deal-{deal.hare}-{deal.fox}" }
 
-pub helper pencil(game: game) {
+pub helper pencil(game: game, layout: Layout) {
   var stroke: Stroke? = none
-  var has_dragged = false
-  var last_spot = Spot { hare: 0.0, fox: 0.0 }
   var last_focused: Deal? = none
 
   // The Tab key stops at only this cell.
@@ -20,48 +19,39 @@ pub helper pencil(game: game) {
     else => game.attempt.standing()[0]
   }
 
+  // A press that begins no stroke, such as a finger's, leaves a held one going. But the next click
+  // will be that press's own, so it mustn't be taken for the end of a drag.
   pub fn press(deal: Deal, event: PointerEvent) {
-    @has_dragged = false
-    @stroke = Stroke.begin(deal, game.attempt.crossed.has(deal), event) else return
-    @last_spot = spot_at(event.client_x, event.client_y)
+    if edit @stroke is some(earlier) { earlier.forget_drag() }
+    point = point_under(event.client_x, event.client_y)
+    @stroke = Stroke.begin(deal, game.attempt.crossed.has(deal), event, point) else return
   }
 
   // A drag is followed wherever it goes, since a move may pass over the grid without beginning or
   // ending there. A page that's scrolled under a resting pointer sends only "pointerover".
   task follow {
-    run while @stroke is not none
+    run while @stroke?.is_held == true
 
     window.on_pointermove(event => move_to(event.pointer_id, event.client_x, event.client_y))
     window.on_pointerover(event => move_to(event.pointer_id, event.client_x, event.client_y))
   }
 
-  // The browser reports the pointer once a frame, so a quick drag passes cells that it never
-  // enters. Until it leaves its first cell, it may still be a click.
   fn move_to(pointer: Int, x: F64, y: F64) {
-    held = @stroke else return
-    if pointer != held.pointer { return }
-    spot = spot_at(x, y)
-    from = replace(edit @last_spot, spot)
-    if not @has_dragged and is_in_cell(held.start, spot) { return }
-    passed = game.attempt.standing().filter(deal => is_on_the_way(deal, from, spot))
-    game.mark([held.start] + passed, held.is_crossing, continues: @has_dragged)
-    @has_dragged = true
+    edit held = @stroke else return
+    if not held.follows(pointer) { return }
+    (is_crossing, continues) = (held.is_crossing, held.has_dragged)
+    passed = held.move_to(point_under(x, y), layout, game.attempt.standing()) else return
+    game.mark(passed, is_crossing, continues: continues)
   }
 
-  fn spot_at(x: F64, y: F64) -> Spot {
-    grid = page.rect(".cells") else panic("there's no grid")
-    deck = game.attempt.puzzle.setup.deck
-    (rows, columns) = (deck.hare_cards(), deck.fox_cards())
-    Spot {
-      hare: F64(rows[0]) - 0.5 + F64(rows.size) * (y - grid.y) / grid.height,
-      fox: F64(columns[0]) - 0.5 + F64(columns.size) * (x - grid.x) / grid.width,
-    }
+  fn point_under(x: F64, y: F64) -> Point {
+    layout.point_under(x, y, page.rect(".cells") else panic("there's no grid"))
   }
 
   // A drag that ends where it began is followed by a click, which mustn't undo its first cross. A
   // click from the keyboard has no count.
   pub fn click(deal: Deal, event: PointerEvent) {
-    if @has_dragged and event.click_count > 0 { return }
+    if @stroke?.has_dragged == true and event.click_count > 0 { return }
 
     // Safari gives a tapped button no focus, and a finger doesn't hover.
     game.point_at(deal)
@@ -86,7 +76,7 @@ pub helper pencil(game: game) {
   task lift {
     loop {
       await Window.wait_for(["pointerup", "pointercancel", "blur", "contextmenu", "keydown"])
-      @stroke = none
+      if edit @stroke is some(held) { held.let_go() }
     }
   }
 }

@@ -1,5 +1,6 @@
-// Which presses begin a drag over the grid, and which deals it passes.
+// One press on the grid, which may turn into a drag.
 import ./deals { Deal }
+import ./geometry { Layout, Point }
 
 const main_button = 0
 
@@ -8,57 +9,34 @@ const main_button = 0
 pub type Stroke {
   pub readonly start: Deal,
   pub readonly is_crossing: Bool,
-  pub readonly pointer: Int,
+  pointer: Int,
+  last_point: Point,
+  pub readonly has_dragged: Bool = false,
+  // A stroke is kept once it's let go, since the click that follows has to know if it was a drag.
+  pub readonly is_held: Bool = true,
 }
 
 // A finger that moves is scrolling the page, and so may be a mouse whose middle button is held.
-pub fn Stroke.begin(start: Deal, is_crossed: Bool, press: PointerEvent) -> Stroke? {
+pub fn Stroke.begin(start: Deal, is_crossed: Bool, press: PointerEvent, point: Point) -> Stroke? {
   claim (result is not none) == (press.button == 0 and not press.touch)
   claim if result is some(stroke) { stroke.start == start and stroke.is_crossing != is_crossed }
 
   if press.button != main_button or press.touch { return none }
-  Stroke { start, is_crossing: not is_crossed, pointer: press.id }
+  Stroke { start, is_crossing: not is_crossed, pointer: press.id, last_point: point }
 }
 
-// A place on the grid, counted in cards, so the middle of a cell has its deal's own numbers.
-pub data Spot { hare: F64, fox: F64 }
+pub fn Stroke.let_go(edit self) { @is_held = false }
 
-// A cell is drawn with this margin, and with corners of this radius. A drag goes by the same shape,
-// so a diagonal one doesn't catch the corners beside it.
-pub const cell_margin = 0.025
-pub const cell_radius = 0.11
+pub fn Stroke.forget_drag(edit self) { @has_dragged = false }
 
-pub fn is_in_cell(deal: Deal, spot: Spot) -> Bool { is_on_the_way(deal, spot, spot) }
+pub fn Stroke.follows(self, pointer: Int) -> Bool { @is_held and pointer == @pointer }
 
-// Whether a straight move goes through this deal's cell, which is two boxes laid crosswise and a
-// circle in each corner.
-pub fn is_on_the_way(deal: Deal, from: Spot, to: Spot) -> Bool {
-  (hare, fox) = (F64(deal.hare), F64(deal.fox))
-  outer = 0.5 - cell_margin
-  inner = outer - cell_radius
-  corners = [-inner, inner].flat_map(down => [-inner, inner].map(across => Spot {
-    hare: hare + down,
-    fox: fox + across,
-  }))
-
-  meets_box(from, to, Spot { hare, fox }, outer, inner)
-    or meets_box(from, to, Spot { hare, fox }, inner, outer)
-    or corners.any(corner => nearest_approach(from, to, corner) <= cell_radius)
-}
-
-// A move misses a box only if it's all to one side, or if the whole box is to one side of its line.
-fn meets_box(from: Spot, to: Spot, middle: Spot, half_height: F64, half_width: F64) -> Bool {
-  (down, across) = (to.hare - from.hare, to.fox - from.fox)
-  (hare, fox) = (middle.hare - from.hare, middle.fox - from.fox)
-  (hare - down / 2.0).abs() <= half_height + down.abs() / 2.0
-    and (fox - across / 2.0).abs() <= half_width + across.abs() / 2.0
-    and (hare * across - fox * down).abs() <= half_height * across.abs() + half_width * down.abs()
-}
-
-fn nearest_approach(from: Spot, to: Spot, spot: Spot) -> F64 {
-  (down, across) = (to.hare - from.hare, to.fox - from.fox)
-  (hare, fox) = (spot.hare - from.hare, spot.fox - from.fox)
-  if from == to { return hare.hypot(fox) }
-  nearest = ((hare * down + fox * across) / (down * down + across * across)).clamp(0.0, 1.0)
-  (hare - nearest * down).hypot(fox - nearest * across)
+// Returns the deals to mark, or none while the press may still be a click, which is until it leaves
+// its first cell. The browser reports the pointer once a frame, so a quick drag passes cells that
+// it never enters.
+pub fn Stroke.move_to(edit self, point: Point, layout: Layout, deals: [Deal]) -> List<Deal>? {
+  from = replace(edit @last_point, point)
+  if not @has_dragged and layout.is_in_cell(@start, point) { return none }
+  @has_dragged = true
+  [@start] + deals.filter(deal => layout.is_on_the_way(deal, from, point))
 }

@@ -1,7 +1,10 @@
+import ./geometry
 import ./helpers { deal }
 
 // A page test can hold down only the main button, so the others are tried here.
-fn drags(press: PointerEvent) -> Bool { Stroke.begin(deal(1, 2), false, press) is not none }
+fn drags(press: PointerEvent) -> Bool {
+  Stroke.begin(deal(1, 2), false, press, geometry.middle) is not none
+}
 
 test "a drag begins with the main button or a pen's tip, and with nothing else" {
   expect drags(PointerEvent { button: 0 }) and drags(PointerEvent { button: 0, pen: true })
