@@ -7,7 +7,7 @@
   --font-figures: var(--font-sans);
   --radius: 10px;
 
-  /* The room is dark, and each player has a glow for it and an ink for the solver's paper. */
+  /* The page is dark, and each player has a glow for it and an ink for the solver's paper. */
   --night: #10211d;
   --felt: #1f4d3e;
   --cream: #f6edd8;

@@ -16,7 +16,7 @@ view Page() {
 
   if @case is some(case) {
     <Table key={case.name} case={case}>
-      <Masthead current={case.name} has_lynx={case.puzzle.setup.briefing.seats(:lynx)}/>
+      <Masthead current={case.name} has_lynx={case.puzzle.setup.briefing.has_lynx()}/>
     </Table>
   } else {
     <Lost/>

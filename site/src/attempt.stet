@@ -58,7 +58,7 @@ pub fn Attempt.round(self) -> read Round {
   @puzzle.rounds()[@round_at()]
 }
 
-// The deals that no finished round has ruled out.
+// The deals in play, which are those that no finished round has ruled out.
 pub fn Attempt.standing(self) -> [Deal] {
   claim result == @left_so_far()
   claim are_distinct(result)

@@ -225,8 +225,7 @@ test "a surprise has the length that was asked for, and isn't one that's unwante
         and fewest <= second.rounds.size <= most
         and second != first
       for puzzle in [first, second] {
-        expect puzzle.setup.briefing.seats(:lynx) == has_lynx
-          and puzzle.setup.deck.deals().size >= 10
+        expect puzzle.setup.briefing.has_lynx() == has_lynx and puzzle.setup.deck.deals().size >= 10
       }
     }
   }

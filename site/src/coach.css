@@ -15,8 +15,8 @@ p, .explanation::before { margin: 0; font-size: 0.925rem; line-height: 1.4; }
 .asks button:hover { background: #ffffff14; }
 .asks button[aria-pressed="true"] { border-color: var(--gold); background: var(--gold); color: var(--ink); }
 /* Four buttons need a row to themselves. */
-.three .label { width: 100%; }
-.three button { flex: 1; }
+.has-lynx .label { width: 100%; }
+.has-lynx button { flex: 1; }
 
 .explanation { display: grid; gap: inherit; }
 /* The room that's kept has to be as large as the explanation was, so they share a box. */

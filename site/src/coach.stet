@@ -8,7 +8,7 @@ import ./wording
 
 pub view Coach(game: game, is_guided: Bool) {
   <section class="coach" aria-label="Hints">
-    <div class="asks" class.three={game.has_lynx}>
+    <div class="asks" class.has-lynx={game.has_lynx}>
       <span class="label"><Icon name={icons.lightbulb}/>"Hints" <small>"cost a star"</small></span>
       for player in game.briefing.players() {
         <button

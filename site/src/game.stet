@@ -40,7 +40,7 @@ pub helper game(name: Text, puzzle: Puzzle) {
   pub var pointed: Deal? = none
 
   pub live briefing = puzzle.setup.briefing
-  pub live has_lynx = @briefing.seats(:lynx)
+  pub live has_lynx = @briefing.has_lynx()
   pub live nudged: Deal? = if @nudge is :shown(given, _) { given.deal() } else { none }
 
   // The deal whose lookalikes are shown. One that has gone can be pointed at, but not supposed.

@@ -63,7 +63,7 @@
   touch-action: manipulation;
 }
 /* The :where lets a cell that's crossed, gone or found override this. */
-:where(.three) .cell { background: linear-gradient(165deg, var(--hare-wash) 35%, var(--lynx-wash) 0 var(--lynx-end, 65%), var(--fox-wash) 0); }
+:where(.has-lynx) .cell { background: linear-gradient(165deg, var(--hare-wash) 35%, var(--lynx-wash) 0 var(--lynx-end, 65%), var(--fox-wash) 0); }
 .cell:focus-visible { outline: 3px solid var(--ink); outline-offset: -3px; }
 [data-lens="hare"] { --wash: var(--hare-wash); }
 [data-lens="fox"] { --wash: var(--fox-wash); }
@@ -118,21 +118,21 @@
 .roomy .bead { width: calc(var(--cell) * 0.3); height: calc(var(--cell) * 0.3); font-size: calc(var(--cell) * 0.22); }
 
 /* Three numbers go down in steps, in the order of the seats, so that each has a line to itself. */
-.three .bead:not(.seen) { width: 48%; height: 31%; place-content: center; border-radius: 1em; font-size: max(var(--cell) * 0.26, 0.8125rem); }
-.three .bead.hare { inset: 18.5% auto auto 25%; }
-.three .bead.lynx { inset: 50% auto auto 50%; }
-.three .bead.fox { inset: 81.5% auto auto 75%; }
-.three.roomy .bead:not(.seen) { width: 32%; height: 24%; font-size: calc(var(--cell) * 0.21); }
-.three .caption { white-space: normal; }
-.three .caption.hare { inset: 18.5% 0 auto 43%; translate: 0 -50%; }
-.three .caption.lynx { inset: 62% 0 auto; text-align: center; }
-.three .caption.fox { inset: 85% 43% auto 0; translate: 0 -50%; text-align: right; }
-.three.roomy { --lynx-end: 71%; }
+.has-lynx .bead:not(.seen) { width: 48%; height: 31%; place-content: center; border-radius: 1em; font-size: max(var(--cell) * 0.26, 0.8125rem); }
+.has-lynx .bead.hare { inset: 18.5% auto auto 25%; }
+.has-lynx .bead.lynx { inset: 50% auto auto 50%; }
+.has-lynx .bead.fox { inset: 81.5% auto auto 75%; }
+.has-lynx.roomy .bead:not(.seen) { width: 32%; height: 24%; font-size: calc(var(--cell) * 0.21); }
+.has-lynx .caption { white-space: normal; }
+.has-lynx .caption.hare { inset: 18.5% 0 auto 43%; translate: 0 -50%; }
+.has-lynx .caption.lynx { inset: 62% 0 auto; text-align: center; }
+.has-lynx .caption.fox { inset: 85% 43% auto 0; translate: 0 -50%; text-align: right; }
+.has-lynx.roomy { --lynx-end: 71%; }
 /* On a phone, three captions would crowd the numbers. */
 @container (max-width: 26rem) {
-  .three.roomy { --lynx-end: 65%; }
-  .three.roomy .caption { display: none; }
-  .three.roomy .bead:not(.seen) { width: 44%; height: 30%; font-size: calc(var(--cell) * 0.26); }
+  .has-lynx.roomy { --lynx-end: 65%; }
+  .has-lynx.roomy .caption { display: none; }
+  .has-lynx.roomy .bead:not(.seen) { width: 44%; height: 30%; font-size: calc(var(--cell) * 0.26); }
 }
 
 .bead.alike { background: var(--own); color: white; }

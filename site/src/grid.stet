@@ -7,7 +7,7 @@ import ./knowledge { Player }
 import ./pencil { cell_id, pencil }
 import ./threads { Threads, hue_of }
 
-type Standing = open | crossed | gone | found
+type CellState = open | crossed | gone | found
 
 pub view Grid(game: game) {
   live deck = game.attempt.puzzle.setup.deck
@@ -19,7 +19,7 @@ pub view Grid(game: game) {
     class="board"
     class.roomy={@layout.columns.size <= 4}
     class.dense={@layout.columns.size > 6}
-    class.three={game.has_lynx}
+    class.has-lynx={game.has_lynx}
     class.solved={game.attempt.is_solved()}
     data-lens={game.lens?.name}
     style.--rows={@layout.rows.size}
@@ -63,7 +63,7 @@ view Axis(player: Player, cards: [Card], lit: Card?) {
 }
 
 view Cell(game: game, hand: pencil, deal: Deal) {
-  live standing: Standing = if not game.attempt.standing().has(deal) {
+  live state: CellState = if not game.attempt.standing().has(deal) {
     :gone
   } else if game.attempt.is_solved() {
     :found
@@ -73,7 +73,7 @@ view Cell(game: game, hand: pencil, deal: Deal) {
     :open
   }
 
-  live is_in_play = @standing is :open | :crossed
+  live is_in_play = @state is :open | :crossed
   live fell_in = game.attempt.fell_in(deal)
   live description = match @fell_in {
     some(round) => "ruled out in round {round}"
@@ -83,12 +83,12 @@ view Cell(game: game, hand: pencil, deal: Deal) {
 
   <button
     id={cell_id(deal)}
-    class="plain cell {@standing.name}"
+    class="plain cell {@state.name}"
     style.--lateness={F64(@fell_in else 0) / F64(game.attempt.puzzle.round_count())}
     class.nudged={game.nudged == deal}
     data-deal={deal.label()}
     aria-label="{deal.label()}: {@description}"
-    aria-pressed={if @is_in_play { some(@standing == :crossed) } else { none }}
+    aria-pressed={if @is_in_play { some(@state == :crossed) } else { none }}
     aria-disabled={not @is_in_play}
     tabindex={if deal == hand.tab_stop { 0 } else { -1 }}
     on.click={hand.click(deal, event)}
@@ -99,12 +99,12 @@ view Cell(game: game, hand: pencil, deal: Deal) {
   >
     if @fell_in is some(round) {
       <span class="fell-in"><span class="patch">"{round}"</span></span>
-    } else if @standing == :found {
+    } else if @state == :found {
       <span class="answer">{deal.label()}</span>
     } else {
       <Numbers game={game} deal={deal}/>
     }
-    if @standing is :crossed | :gone {
+    if @state is :crossed | :gone {
       <svg class="cross" viewBox="0 0 100 100">
         <path pathLength="1" d="M 17 15 Q 47 52 85 83"/>
         <path pathLength="1" d="M 83 16 Q 52 45 16 86"/>

@@ -16,13 +16,15 @@ pub fn are_different(hare: Fact, fox: Fact, lynx: Fact?) -> Bool {
   hare != fox and lynx != hare and lynx != fox
 }
 
-pub fn Briefing.seats(self, player: Player) -> Bool { player != :lynx or @lynx is not none }
+pub fn Briefing.has_lynx(self) -> Bool { @lynx is not none }
+
+pub fn Briefing.seats(self, player: Player) -> Bool { player != :lynx or @has_lynx() }
 
 // Those who are at the table.
 pub fn Briefing.players(self) -> List<Player> {
   claim every player: Player { result.has(player) == @seats(player) }
 
-  if @lynx is none { [:hare, :fox] } else { [:hare, :fox, :lynx] }
+  if @has_lynx() { [:hare, :fox, :lynx] } else { [:hare, :fox] }
 }
 
 pub fn Briefing.fact(self, player: Player) -> Fact {
@@ -41,6 +43,8 @@ pub spec fn Briefing.tells(self, fact: Fact) -> Bool {
 
 // Whose ear twitches in one round. Lynx's is none if she isn't at the table.
 pub data Ears { hare: Bool, fox: Bool, lynx: Bool? = none }
+
+pub fn Ears.has_lynx(self) -> Bool { @lynx is not none }
 
 pub fn Ears.twitches(self, player: Player) -> Bool {
   match player {
@@ -77,7 +81,7 @@ pub fn Briefing.ears(self, deal: Deal, remaining: [Deal]) -> Ears {
         and remaining.count(other => @fact(player).of(other) == @fact(player).of(deal)) == 1)
   }
 
-  claim (result.lynx is not none) == @seats(:lynx)
+  claim result.has_lynx() == @has_lynx()
 
   Ears {
     hare: is_certain(@hare, deal, remaining),

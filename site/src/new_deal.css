@@ -24,13 +24,13 @@ li { display: grid; margin: 0; }
 @media (max-width: 36rem) {
   label:not(.rule, .joins, :has(small)) { grid-column: span 2; }
   .rule { grid-column: span 4; }
-  .three label:nth-child(3) { grid-column: span 4; }
+  .has-lynx label:nth-child(3) { grid-column: span 4; }
 }
 
 /* The three facts share a row. */
 @media (min-width: 36.01rem) {
-  .choices.three { grid-template-columns: repeat(12, minmax(0, 1fr)); }
-  .three label:has(small) { grid-column: span 4; }
-  .three label:not(.rule, :has(small)) { grid-column: span 3; }
-  .three .rule { grid-column: span 6; }
+  .choices.has-lynx { grid-template-columns: repeat(12, minmax(0, 1fr)); }
+  .has-lynx label:has(small) { grid-column: span 4; }
+  .has-lynx label:not(.rule, :has(small)) { grid-column: span 3; }
+  .has-lynx .rule { grid-column: span 6; }
 }

@@ -79,7 +79,7 @@ pub view NewDeal(current: Str, on.pick) {
 }
 
 view Choices() {
-  <div class="choices" class.three={@has_lynx}>
+  <div class="choices" class.has-lynx={@has_lynx}>
     <FactChoice label="Hare is told the" fact={edit @hare_fact}/>
     <FactChoice label="Fox is told the" fact={edit @fox_fact}/>
     if @has_lynx {
@@ -121,7 +121,7 @@ view Found(setup: Setup, current: Str, on.pick) {
   live listings = dealer.listings(setup)
 
   <p class="found" role="status">
-    if @listings.is_empty() and setup.briefing.seats(:lynx) {
+    if @listings.is_empty() and setup.briefing.has_lynx() {
       "At this table, no deal is singled out with all three ears counting. Try another deck or rule."
     } else if @listings.is_empty() {
       "At this table, the ears would never leave you with just one deal. Try another deck or rule."

@@ -8,7 +8,7 @@ pub const highest_with_lynx: Card = 7
 pub data Setup { deck: Deck, briefing: Briefing } where can_be_played(deck, briefing)
 
 pub fn can_be_played(deck: Deck, briefing: Briefing) -> Bool {
-  briefing.lynx is none or deck.highest <= highest_with_lynx
+  not briefing.has_lynx() or deck.highest <= highest_with_lynx
 }
 
 // The deals that were possible when a round began, what the ears did, and the deals that this left.
@@ -37,7 +37,7 @@ pub type Puzzle { pub readonly setup: Setup, truth: Deal, rounds: List<Round> }
   // No round leaves the solver with nothing to cross out.
   claim every round in @rounds { round.after.size < round.before.size }
   // With Lynx at the table, every ear counts in some round.
-  claim if @setup.briefing.seats(:lynx) {
+  claim if @setup.briefing.has_lynx() {
     every player: Player { has_counted(@setup.briefing, player, @rounds) }
   }
 
@@ -71,7 +71,7 @@ pub spec fn will_count(briefing: Briefing, player: Player, truth: Deal, remainin
 pub spec fn Setup.hides(self, truth: Deal) -> Bool {
   @deck.allows(truth)
     and is_singled_out(@briefing, truth, @deck.deals())
-    and (not @briefing.seats(:lynx)
+    and (not @briefing.has_lynx()
       or every player: Player { will_count(@briefing, player, truth, @deck.deals()) })
 }
 
@@ -114,7 +114,7 @@ pub fn Puzzle.play_out(setup: Setup, truth: Deal) -> Puzzle? {
     remaining = after
   }
 
-  if setup.briefing.seats(:lynx) and not do_all_count(setup.briefing, rounds) { return none }
+  if setup.briefing.has_lynx() and not do_all_count(setup.briefing, rounds) { return none }
   Puzzle { setup, truth, rounds }
 }
 

@@ -40,13 +40,13 @@ svg { width: 100%; height: 100%; }
 .lynx.twitching { rotate: 12deg; }
 
 /* Lynx's ear is between the others, as she is at the table. */
-.three li { width: 2.9rem; }
-.small-rounds.three > span { width: 2.25rem; }
-.three .fox { translate: 16px; }
+.has-lynx li { width: 2.9rem; }
+.small-rounds.has-lynx > span { width: 2.25rem; }
+.has-lynx .fox { translate: 16px; }
 
 @media (max-width: 30rem) {
   li { width: 1.85rem; height: 1.65rem; }
-  .three li { width: 2.6rem; }
+  .has-lynx li { width: 2.6rem; }
 }
 
 /* A high-contrast theme takes away the felt, but leaves a picture's colors, so this has its own. */

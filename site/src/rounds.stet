@@ -6,9 +6,9 @@ import ./wording
 pub view Rounds(attempt: Attempt) {
   live count = attempt.puzzle.round_count()
   live history = attempt.history()
-  live has_lynx = attempt.puzzle.setup.briefing.seats(:lynx)
+  live has_lynx = attempt.puzzle.setup.briefing.has_lynx()
 
-  <div class="rounds" class.three={@has_lynx}>
+  <div class="rounds" class.has-lynx={@has_lynx}>
     <h3 aria-live="polite">
       if attempt.is_solved() { "Solved" } else { "Round {attempt.rounds_done + 1} of {@count}" }
     </h3>
@@ -33,7 +33,7 @@ pub view SmallRounds(attempt: Attempt) {
 
   <span
     class="small-rounds"
-    class.three={attempt.puzzle.setup.briefing.seats(:lynx)}
+    class.has-lynx={attempt.puzzle.setup.briefing.has_lynx()}
     role="img"
     aria-label={wording.history(@history)}
   >
@@ -46,7 +46,7 @@ pub view SmallRounds(attempt: Attempt) {
 }
 
 view Picture(ears: Ears, ...svg) {
-  <svg viewBox={if ears.lynx is none { "0 0 36 30" } else { "0 0 52 30" }} ...>
+  <svg viewBox={if ears.has_lynx() { "0 0 52 30" } else { "0 0 36 30" }} ...>
     <Ear player={:hare} is_twitching={ears.hare}/>
     <Ear player={:fox} is_twitching={ears.fox}/>
     if ears.lynx is some(twitches) { <Ear player={:lynx} is_twitching={twitches}/> }

@@ -36,11 +36,11 @@ small { display: block; color: #c3d4c8; font-size: 0.8rem; }
 .tell.twitching { border-color: var(--gold); background: var(--gold); color: var(--ink); }
 
 /* Lynx sits in the middle, so the candle comes forward and her words go under her. */
-.three .candle { transform-origin: 280px 256px; translate: 0 35px; scale: 0.64; }
-.three .noun { font-size: 16px; }
-.three figcaption { grid-template-columns: repeat(3, minmax(0, 1fr)); column-gap: 0.4rem; padding-inline: 0.4rem; font-size: 0.875rem; }
-.three .seat.fox { order: 1; }
-.three .tell { padding-inline: 0.7rem; }
+.has-lynx .candle { transform-origin: 280px 256px; translate: 0 35px; scale: 0.64; }
+.has-lynx .noun { font-size: 16px; }
+.has-lynx figcaption { grid-template-columns: repeat(3, minmax(0, 1fr)); column-gap: 0.4rem; padding-inline: 0.4rem; font-size: 0.875rem; }
+.has-lynx .seat.fox { order: 1; }
+.has-lynx .tell { padding-inline: 0.7rem; }
 
 @keyframes flicker { 0% { rotate: -4deg; } 40% { scale: 0.94 1.06; } 100% { rotate: 5deg; } }
 @keyframes turn-over { from { scale: 0 1.25; } 60% { scale: 1.25; } }
@@ -55,7 +55,7 @@ small { display: block; color: #c3d4c8; font-size: 0.8rem; }
   figcaption { gap: 0 0.5rem; padding-inline: 0.5rem; font-size: 0.8rem; }
   small { font-size: 0.72rem; }
   .tell { padding-inline: 0.6rem; }
-  .three figcaption { font-size: 0.8rem; }
+  .has-lynx figcaption { font-size: 0.8rem; }
   /* Each tell takes two lines, whichever it says, so that the grid doesn't jump between rounds. */
-  .three .tell { width: 5.9rem; padding-inline: 0.8rem; }
+  .has-lynx .tell { width: 5.9rem; padding-inline: 0.8rem; }
 }

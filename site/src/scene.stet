@@ -5,6 +5,12 @@ import ./game { game }
 import ./knowledge { Briefing, Player }
 import ./wording
 
+// Lynx sits in the middle, so Hare and Fox each move over by this much, and the picture grows with
+// them.
+fn shift_for(has_lynx: Bool) -> Int {
+  if has_lynx { 48 } else { 0 }
+}
+
 pub view Scene(game: game) {
   live is_solved = game.attempt.is_solved()
   live ears = game.attempt.ears()
@@ -12,24 +18,24 @@ pub view Scene(game: game) {
   // The table tries on the deal that's pointed at. It shows the true one only at the end.
   live shown: Deal? = game.attempt.answer() else game.supposed
 
-  // Lynx sits in the middle. The picture grows on each side, where Hare and Fox move over, and at
-  // the top, for the thoughts.
-  live room = if game.has_lynx { 48 } else { 0 }
-  live headroom = if game.has_lynx { 54 } else { 0 }
+  live shift = shift_for(game.has_lynx)
 
-  <figure class="scene" class.solved={@is_solved} class.three={game.has_lynx}>
+  // With Lynx the picture also grows at the top, for the thoughts.
+  live rise = if game.has_lynx { 54 } else { 0 }
+
+  <figure class="scene" class.solved={@is_solved} class.has-lynx={game.has_lynx}>
     <svg
-      viewBox="{-@room} {-@headroom} {560 + 2 * @room} {300 + @headroom}"
+      viewBox="{-@shift} {-@rise} {560 + 2 * @shift} {300 + @rise}"
       role="img"
       aria-label="{if game.has_lynx { "Hare, Fox and Lynx" } else { "Hare and Fox" }} at a card table"
     >
-      <Room/>
+      <Backdrop/>
       // The key makes each round's twitch begin afresh.
       <g key={game.attempt.rounds_done}>
-        <g transform="translate({104 - @room} 152)">
+        <g transform="translate({104 - @shift} 152)">
           <Hare is_twitching={@ears.hare} is_pleased={@is_solved}/>
         </g>
-        <g transform="translate({455 + @room} 156)">
+        <g transform="translate({455 + @shift} 156)">
           <Fox is_twitching={@ears.fox} is_pleased={@is_solved}/>
         </g>
         if @ears.lynx is some(is_twitching) {
@@ -38,14 +44,14 @@ pub view Scene(game: game) {
           </g>
         }
       </g>
-      <Tabletop room={@room} has_lynx={game.has_lynx}/>
+      <Tabletop has_lynx={game.has_lynx}/>
       for player in game.briefing.players() {
         <Thought player={player} briefing={game.briefing} deal={@shown} is_known={@is_solved}/>
       }
-      <g transform="translate({212 - @room} 247) rotate(-7)">
+      <g transform="translate({212 - @shift} 247) rotate(-7)">
         <PlayingCard player={:hare} card={@shown?.hare} is_face_up={@is_solved}/>
       </g>
-      <g transform="translate({348 + @room} 247) rotate(6)">
+      <g transform="translate({348 + @shift} 247) rotate(6)">
         <PlayingCard player={:fox} card={@shown?.fox} is_face_up={@is_solved}/>
       </g>
     </svg>
@@ -65,7 +71,7 @@ pub view Scene(game: game) {
   </figure>
 }
 
-view Room() {
+view Backdrop() {
   <defs>
     <radialGradient id="candlelight">
       <stop offset="0" stop-color="#f3c55b" stop-opacity="0.5"/>
@@ -76,17 +82,18 @@ view Room() {
   <circle class="glow" cx="280" cy="190" r="290" fill="url(#candlelight)"/>
 }
 
-// `room` is how far Hare and Fox have each moved over.
-view Tabletop(room: Int, has_lynx: Bool) {
-  <ellipse class="rim" cx="280" cy="330" rx={480 + 2 * room} ry="92"/>
-  <ellipse class="baize" cx="280" cy="338" rx={480 + 2 * room} ry="92"/>
+view Tabletop(has_lynx: Bool) {
+  shift = shift_for(has_lynx)
+
+  <ellipse class="rim" cx="280" cy="330" rx={480 + 2 * shift} ry="92"/>
+  <ellipse class="baize" cx="280" cy="338" rx={480 + 2 * shift} ry="92"/>
   <g class="paws hare">
-    <ellipse cx={84 - room} cy="262" rx="19" ry="12"/>
-    <ellipse cx={134 - room} cy="256" rx="19" ry="12"/>
+    <ellipse cx={84 - shift} cy="262" rx="19" ry="12"/>
+    <ellipse cx={134 - shift} cy="256" rx="19" ry="12"/>
   </g>
   <g class="paws fox">
-    <ellipse cx={429 + room} cy="256" rx="19" ry="12"/>
-    <ellipse cx={479 + room} cy="262" rx="19" ry="12"/>
+    <ellipse cx={429 + shift} cy="256" rx="19" ry="12"/>
+    <ellipse cx={479 + shift} cy="262" rx="19" ry="12"/>
   </g>
   if has_lynx {
     <g class="paws lynx">
@@ -112,7 +119,7 @@ table bubble(player: Player, has_lynx: Bool) -> (Int, Int, Int) {
 // The number that a player has heard is a secret, unless there's a deal to try on.
 view Thought(player: Player, briefing: Briefing, deal: Deal?, is_known: Bool) {
   fact = briefing.fact(player)
-  (x, y, lean) = bubble(player, briefing.seats(:lynx))
+  (x, y, lean) = bubble(player, briefing.has_lynx())
 
   <g class="thought {player.name}" transform="translate({x} {y})">
     <circle cx={lean} cy="50" r="6"/>

@@ -1,6 +1,6 @@
 import icons { Icon }
 
-pub view Stars(count: Int) {
+pub view StarRow(count: Int) {
   <span class="stars" role="img" aria-label="{count} of 3 stars">
     for star in 1..=3 {
       <span class.won={star <= count}><Icon name={icons.star}/></span>

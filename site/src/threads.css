@@ -7,5 +7,5 @@ path { fill: none; stroke-width: 3px; stroke-linecap: round; opacity: 0.75; vect
 
 /* On a phone, three thick threads would hide the numbers that they pass. */
 @container (max-width: 26rem) {
-  .three path:not(.pile) { stroke-width: 1.5px; }
+  .has-lynx path:not(.pile) { stroke-width: 1.5px; }
 }

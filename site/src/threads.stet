@@ -11,7 +11,7 @@ pub fn hue_of(number: Int) -> Int { number * 137 % 360 }
 pub view Threads(game: game, layout: Layout) {
   <svg
     class="threads"
-    class.three={game.has_lynx}
+    class.has-lynx={game.has_lynx}
     viewBox="0 0 {layout.columns.size} {layout.rows.size}"
     aria-hidden="true"
   >

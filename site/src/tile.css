@@ -13,7 +13,7 @@
 .tile:hover { background: #ffffff14; }
 .tile[aria-current] { border-color: var(--gold); }
 
-.standing { display: flex; flex-wrap: wrap; align-items: center; gap: 0 0.6rem; min-height: 1.2rem; }
+.so-far { display: flex; flex-wrap: wrap; align-items: center; gap: 0 0.6rem; min-height: 1.2rem; }
 .line { font-size: 0.85rem; font-weight: 600; white-space: nowrap; }
 .ears { grid-column: 1 / -1; margin-top: 0.4rem; }
 

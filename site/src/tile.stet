@@ -2,7 +2,7 @@
 import ./progress
 import ./puzzle { Puzzle }
 import ./rounds { SmallRounds }
-import ./stars { Stars }
+import ./stars { StarRow }
 import ./wording
 
 // `children` say which puzzle it is, and `is_current` that it's the one on the screen.
@@ -11,8 +11,8 @@ pub view Tile(name: Str, puzzle: Puzzle, is_current: Bool, on.pick, children: vi
 
   <a class="tile" href="?case={name}" aria-current={if is_current { "page" }} on.click={on.pick()}>
     children()
-    <span class="standing">
-      <Stars count={progress.record_of(name).best_stars}/>
+    <span class="so-far">
+      <StarRow count={progress.record_of(name).best_stars}/>
       if wording.status(@attempt) is some(line) { <span class="line">{line}</span> }
     </span>
     <span class="ears"><SmallRounds attempt={@attempt}/></span>

@@ -49,12 +49,11 @@ pub fn tell(player: Player, ears: Ears) -> Text {
 }
 
 pub fn tells(ears: Ears) -> Text {
-  has_lynx = ears.lynx is not none
-  every_ear = if has_lynx { "all three ears" } else { "both ears" }
+  every_ear = if ears.has_lynx() { "all three ears" } else { "both ears" }
   match Player.all.filter(player => ears.twitches(player)) {
     [] => "{every_ear} are still"
     [only] => "only {only.title}’s ear twitches"
-    [first, second] if has_lynx => "only {first.title}’s and {second.title}’s ears twitch"
+    [first, second] if ears.has_lynx() => "only {first.title}’s and {second.title}’s ears twitch"
     else => "{every_ear} twitch"
   }
 }
