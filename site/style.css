@@ -7,28 +7,31 @@
   --font-figures: var(--font-sans);
   --radius: 10px;
 
-  /* The page is dark, and each player has a glow for it and an ink for the solver's paper. */
+  /* These are for the dark page. */
   --night: #10211d;
   --felt: #1f4d3e;
   --cream: #f6edd8;
   --mist: #b4c4b8;
   --gold: #f3c55b;
-  --hare-glow: #a5c8f5;
-  --fox-glow: #f8ae78;
-  --lynx-glow: #e3b0f0;
 
+  /* These are for the solver's paper. */
   --paper: #faf4e4;
   --ink: #2b2920;
   --soft-ink: #665e4a;
   --rule: #d5c9a9;
   --pencil: #a3242c;
-  --hare-ink: #24549b;
+
+  /* These have names of their own because a cell is painted with all of them at once. */
   --hare-wash: #e0eaf6;
-  --fox-ink: #a8440c;
   --fox-wash: #fce6cf;
-  --lynx-ink: #84217f;
   --lynx-wash: #f3dff2;
 }
+
+/* Whatever is a player's, or is seen through their eyes, has their colors: a glow for the dark page,
+   and an ink of their own and a wash for the paper. */
+.hare, [data-lens="hare"] { --glow: #a5c8f5; --own: #24549b; --wash: var(--hare-wash); }
+.fox, [data-lens="fox"] { --glow: #f8ae78; --own: #a8440c; --wash: var(--fox-wash); }
+.lynx, [data-lens="lynx"] { --glow: #e3b0f0; --own: #84217f; --wash: var(--lynx-wash); }
 
 body { background: var(--night); }
 

@@ -3,9 +3,6 @@ p, .explanation::before { margin: 0; font-size: 0.925rem; line-height: 1.4; }
 
 .reading { padding-left: 0.7rem; border-left: 3px solid var(--glow); color: var(--mist); }
 .reading b { color: var(--cream); font-weight: 600; }
-.hare { --glow: var(--hare-glow); }
-.fox { --glow: var(--fox-glow); }
-.lynx { --glow: var(--lynx-glow); }
 
 .asks { display: flex; flex-wrap: wrap; align-items: center; gap: 0.4rem; margin-top: 0.15rem; }
 .label { display: flex; align-items: center; gap: 0.3rem; margin-right: auto; color: var(--gold); font-size: 0.9rem; }

@@ -15,9 +15,7 @@ li { margin: 0; }
 
 .stories { display: grid; grid-template-columns: 1fr 1fr; gap: 0.9rem; }
 .story-of { padding-left: 0.7rem; border-left: 3px solid var(--glow); }
-.hare { --glow: var(--hare-glow); }
-.fox { --glow: var(--fox-glow); }
-.lynx { --glow: var(--lynx-glow); grid-column: span 2; }
+.story-of.lynx { grid-column: span 2; }
 .story-of li { padding: 0.05rem 0.5rem; border-radius: 1rem; background: #ffffff14; color: var(--mist); font-size: 0.75rem; }
 s { color: var(--cream); text-decoration-color: #f0777c; }
 

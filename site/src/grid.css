@@ -12,10 +12,6 @@
   user-select: none;
 }
 
-.hare { --own: var(--hare-ink); --wash: var(--hare-wash); }
-.fox { --own: var(--fox-ink); --wash: var(--fox-wash); }
-.lynx { --own: var(--lynx-ink); --wash: var(--lynx-wash); }
-
 .axis { display: flex; align-items: center; justify-content: space-between; color: var(--own); }
 .axis.fox { grid-area: 1 / 2; flex-direction: column; padding-bottom: 0.3rem; }
 .axis.hare { grid-area: 2 / 1; padding-right: 0.4rem; }
@@ -65,9 +61,6 @@
 /* The :where lets a cell that's crossed, gone or found override this. */
 :where(.has-lynx) .cell { background: linear-gradient(165deg, var(--hare-wash) 35%, var(--lynx-wash) 0 var(--lynx-end, 65%), var(--fox-wash) 0); }
 .cell:focus-visible { outline: 3px solid var(--ink); outline-offset: -3px; }
-[data-lens="hare"] { --wash: var(--hare-wash); }
-[data-lens="fox"] { --wash: var(--fox-wash); }
-[data-lens="lynx"] { --wash: var(--lynx-wash); }
 [data-lens] .cell.open { background: var(--wash); }
 .cell.nudged::after {
   content: "";

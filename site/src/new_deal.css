@@ -15,7 +15,7 @@ label { grid-column: span 2; margin: 0; }
 label:not(.rule, .joins, :has(small)) { grid-column: span 1; }
 select { width: 100%; }
 
-.joins { grid-column: auto; justify-self: start; color: var(--lynx-glow); font-weight: 600; }
+.joins { grid-column: auto; justify-self: start; color: var(--glow); font-weight: 600; }
 
 ul { display: grid; grid-template-columns: repeat(auto-fill, minmax(12rem, 1fr)); gap: 0.5rem; min-height: 3.6rem; margin: 0; padding: 0; list-style: none; }
 li { display: grid; margin: 0; }

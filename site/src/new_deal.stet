@@ -44,7 +44,7 @@ pub view NewDeal(current: Str, on.pick) {
   }
 
   <div class="new-deal">
-    <label class="joins">
+    <label class="joins lynx">
       <input type="checkbox" role="switch" checked={@has_lynx} on.change={seat_lynx(checked)}/>
       "Lynx joins the table"
     </label>

@@ -30,10 +30,7 @@ svg { width: 100%; height: 100%; }
 }
 .small-rounds > span:has(svg) { border: none; background: var(--felt); }
 
-.ear { fill: none; stroke-width: 1.4; stroke-linejoin: round; transform-box: fill-box; transform-origin: bottom; }
-.hare { stroke: var(--hare-glow); }
-.fox { stroke: var(--fox-glow); }
-.lynx { stroke: var(--lynx-glow); }
+.ear { fill: none; stroke: var(--glow); stroke-width: 1.4; stroke-linejoin: round; transform-box: fill-box; transform-origin: bottom; }
 .twitching { fill: var(--gold); stroke: var(--gold); }
 .hare.twitching { rotate: -18deg; }
 .fox.twitching { rotate: 18deg; }

@@ -2,13 +2,11 @@
 svg { display: block; width: 100%; }
 text { text-anchor: middle; font-family: var(--font-figures); font-weight: 700; }
 
-.hare { --own: var(--hare-ink); --glow: var(--hare-glow); --wash: var(--hare-wash); --paw: #c9b69d; }
-.fox { --own: var(--fox-ink); --glow: var(--fox-glow); --wash: var(--fox-wash); --paw: #3a2a22; }
-.lynx { --own: var(--lynx-ink); --glow: var(--lynx-glow); --wash: var(--lynx-wash); --paw: #cfa468; }
-
 .rim { fill: #6b4226; }
 .baize { fill: var(--felt); }
-.paws { fill: var(--paw); }
+.paws.hare { fill: #c9b69d; }
+.paws.fox { fill: #3a2a22; }
+.paws.lynx { fill: #cfa468; }
 .brass { fill: #c4943a; }
 .wax { fill: var(--cream); }
 .flame { fill: #ffdf85; transform-origin: 280px 203px; animation: flicker 2.3s ease-in-out infinite alternate; }
