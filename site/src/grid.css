@@ -80,67 +80,97 @@
   .cell:is(.open, .crossed):hover { box-shadow: inset 0 0 0 2px var(--ink); }
 }
 
-.bead, .caption, .fell-in { position: absolute; z-index: 3; translate: -50% -50%; line-height: 1; }
-.bead {
-  display: grid;
-  place-items: center;
-  width: calc(var(--cell) * 0.44);
-  height: calc(var(--cell) * 0.44);
-  border-radius: 50%;
-  color: var(--own);
-  font: 700 calc(var(--cell) * 0.29) / 1 var(--font-figures);
+/* A bead is one player's number. These rules are all that size the beads and show their captions,
+   and just one of them fits each grid. */
+.board.roomy:not(.has-lynx) {
+  --bead-width: calc(var(--cell) * 0.3);
+  --bead-height: var(--bead-width);
+  --bead-text: calc(var(--cell) * 0.22);
+  --captions: block;
 }
-.bead.hare { inset: 30% auto auto 30%; }
-.bead.fox { inset: 70% auto auto 70%; }
-/* A crossed deal counts until the round is over, so a halo keeps its numbers legible. */
-.crossed :is(.bead:not(.alike, .seen), .lone, .caption) { paint-order: stroke; -webkit-text-stroke: 0.22em #e7dfcc; }
-/* Elsewhere a thread would show through a number, so it has a patch of the color that it's on. */
-.patch { margin-inline: -0.1em; padding-inline: 0.1em; border-radius: 0.3em; }
-.open :not(.alike) > .patch, .board:not(.solved) .gone .patch { background: var(--wash); }
-/* A patch mustn't bite into a lit number, or into the edge of a small cell. */
-.open .caption { z-index: 2; }
-@container (max-width: 26rem) {
+.board.regular:not(.has-lynx) {
+  --bead-width: calc(var(--cell) * 0.44);
+  --bead-height: var(--bead-width);
+  --bead-text: calc(var(--cell) * 0.29);
+}
+.board.dense:not(.has-lynx) {
+  --bead-width: calc(var(--cell) * 0.44);
+  --bead-height: var(--bead-width);
+  --bead-text: max(var(--cell) * 0.31, 0.75rem);
+}
+.board.has-lynx:not(.roomy) {
+  --bead-width: 48%;
+  --bead-height: 31%;
+  --bead-text: max(var(--cell) * 0.26, 0.8125rem);
+}
+@container (width > 26rem) {
+  .board.has-lynx.roomy {
+    --bead-width: 32%;
+    --bead-height: 24%;
+    --bead-text: calc(var(--cell) * 0.21);
+    --captions: block;
+    --lynx-end: 71%;
+  }
+}
+@container (width <= 26rem) {
+  /* On a phone, three captions would crowd the numbers. */
+  .board.has-lynx.roomy {
+    --bead-width: 44%;
+    --bead-height: 30%;
+    --bead-text: calc(var(--cell) * 0.26);
+  }
+  /* And a patch mustn't bite into the edge of a small cell. */
   .dense .patch { line-height: 0.88; }
 }
-.dense .bead { font-size: max(var(--cell) * 0.31, 0.75rem); }
 
-.caption { display: none; color: var(--own); font-size: max(var(--cell) * 0.085, 0.55rem); translate: none; }
+.bead, .seen, .caption, .fell-in { position: absolute; z-index: 3; line-height: 1; }
+.bead, .seen { display: grid; place-items: center; border-radius: 50%; translate: -50% -50%; }
+.bead {
+  width: var(--bead-width);
+  height: var(--bead-height);
+  color: var(--own);
+  font: 700 var(--bead-text) / 1 var(--font-figures);
+}
+.bead.alike { background: var(--own); color: white; }
+.caption { display: var(--captions, none); color: var(--own); font-size: max(var(--cell) * 0.085, 0.55rem); }
+
+/* Two numbers are in opposite corners. The threads are tied to these places, and to those below, by
+   place_in_cell in geometry.stet. */
+.bead.hare { inset: 30% auto auto 30%; }
+.bead.fox { inset: 70% auto auto 70%; }
 .caption.hare { inset: 6% auto auto 8%; }
 .caption.fox { inset: auto 8% 6% auto; }
-.roomy .caption { display: block; }
-.roomy .bead { width: calc(var(--cell) * 0.3); height: calc(var(--cell) * 0.3); font-size: calc(var(--cell) * 0.22); }
 
 /* Three numbers go down in steps, in the order of the seats, so that each has a line to itself. */
-.has-lynx .bead:not(.seen) { width: 48%; height: 31%; place-content: center; border-radius: 1em; font-size: max(var(--cell) * 0.26, 0.8125rem); }
+.has-lynx .bead { place-content: center; border-radius: 1em; }
 .has-lynx .bead.hare { inset: 18.5% auto auto 25%; }
 .has-lynx .bead.lynx { inset: 50% auto auto 50%; }
 .has-lynx .bead.fox { inset: 81.5% auto auto 75%; }
-.has-lynx.roomy .bead:not(.seen) { width: 32%; height: 24%; font-size: calc(var(--cell) * 0.21); }
 .has-lynx .caption { white-space: normal; }
 .has-lynx .caption.hare { inset: 18.5% 0 auto 43%; translate: 0 -50%; }
 .has-lynx .caption.lynx { inset: 62% 0 auto; text-align: center; }
 .has-lynx .caption.fox { inset: 85% 43% auto 0; translate: 0 -50%; text-align: right; }
-.has-lynx.roomy { --lynx-end: 71%; }
-/* On a phone, three captions would crowd the numbers. */
-@container (max-width: 26rem) {
-  .has-lynx.roomy { --lynx-end: 65%; }
-  .has-lynx.roomy .caption { display: none; }
-  .has-lynx.roomy .bead:not(.seen) { width: 44%; height: 30%; font-size: calc(var(--cell) * 0.26); }
-}
 
-.bead.alike { background: var(--own); color: white; }
-.board .bead.seen {
+/* Seen through one player's eyes, a cell has one number, which is the same on every kind of grid. */
+.seen {
   inset: 50% auto auto 50%;
   width: calc(var(--cell) * 0.56);
   height: calc(var(--cell) * 0.56);
   background: oklch(0.5 0.13 var(--hue));
   color: white;
-  font-size: max(var(--cell) * 0.29, 0.72rem);
+  font: 700 max(var(--cell) * 0.29, 0.72rem) / 1 var(--font-figures);
 }
-.board .bead.seen.lone { border: 1.5px dashed var(--soft-ink); background: none; color: var(--ink); }
-.board .open .bead.seen.lone { background: var(--wash); }
+.seen.lone { border: 1.5px dashed var(--soft-ink); background: none; color: var(--ink); }
 
-.fell-in { inset: auto 7% 7% auto; translate: none; color: #7a6d52; font-size: max(var(--cell) * 0.13, 0.6rem); }
+.fell-in { inset: auto 7% 7% auto; color: #7a6d52; font-size: max(var(--cell) * 0.13, 0.6rem); }
+
+/* A crossed deal counts until the round is over, so a halo keeps its numbers legible. */
+.crossed :is(.bead:not(.alike), .lone, .caption) { paint-order: stroke; -webkit-text-stroke: 0.22em #e7dfcc; }
+/* Elsewhere a thread would show through a number, so it has a patch of the color that it's on. */
+.patch { margin-inline: -0.1em; padding-inline: 0.1em; border-radius: 0.3em; }
+.open :not(.alike) > .patch, .open .seen.lone, .board:not(.solved) .gone .patch { background: var(--wash); }
+/* A caption's patch mustn't bite into a lit number. */
+.open .caption { z-index: 2; }
 
 /* In the end, the grid is a map of the puzzle. The longer a deal lasted, the deeper its color. */
 .solved .gone {

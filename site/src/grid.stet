@@ -9,6 +9,13 @@ import ./threads { Threads, hue_of }
 
 type CellState = open | crossed | gone | found
 
+// grid.css sizes the numbers by this.
+type Spacing = roomy | regular | dense
+
+fn spacing(column_count: Int) -> Spacing {
+  if column_count <= 4 { :roomy } else if column_count <= 6 { :regular } else { :dense }
+}
+
 pub view Grid(game: game) {
   live deck = game.attempt.puzzle.setup.deck
   live layout = Layout(@deck)
@@ -16,9 +23,7 @@ pub view Grid(game: game) {
   live lit: Deal? = game.attempt.answer() else game.pointed
 
   <div
-    class="board"
-    class.roomy={@layout.columns.size <= 4}
-    class.dense={@layout.columns.size > 6}
+    class="board {spacing(@layout.columns.size).name}"
     class.has-lynx={game.has_lynx}
     class.solved={game.attempt.is_solved()}
     data-lens={game.lens?.name}
@@ -118,7 +123,7 @@ view Numbers(game: game, deal: Deal) {
   if game.lens is some(player) {
     number = game.briefing.fact(player).of(deal)
     is_lone = hints.rivals(game.attempt, player, deal).is_empty()
-    <span class="bead seen" class.lone={is_lone} style.--hue={hue_of(number)}>"{number}"</span>
+    <span class="seen" class.lone={is_lone} style.--hue={hue_of(number)}>"{number}"</span>
   } else {
     for player in game.briefing.players() {
       fact = game.briefing.fact(player)
