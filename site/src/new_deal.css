@@ -11,26 +11,29 @@ small { color: var(--mist); font-size: 0.78rem; }
 .lengths button:hover { border-color: var(--gold); }
 
 .choices { display: grid; grid-template-columns: repeat(4, minmax(0, 1fr)); align-items: start; gap: 0.7rem; }
-label { grid-column: span 2; margin: 0; }
-label:not(.rule, .joins, :has(small)) { grid-column: span 1; }
+label { margin: 0; }
 select { width: 100%; }
 
-.joins { grid-column: auto; justify-self: start; color: var(--glow); font-weight: 600; }
+.joins { justify-self: start; color: var(--glow); font-weight: 600; }
 
 ul { display: grid; grid-template-columns: repeat(auto-fill, minmax(12rem, 1fr)); gap: 0.5rem; min-height: 3.6rem; margin: 0; padding: 0; list-style: none; }
 li { display: grid; margin: 0; }
 .title b { margin-right: 0.3rem; font-family: var(--font-heading); font-size: 1.05rem; }
 
-@media (max-width: 36rem) {
-  label:not(.rule, .joins, :has(small)) { grid-column: span 2; }
-  .rule { grid-column: span 4; }
-  .has-lynx label:nth-child(3) { grid-column: span 4; }
-}
+/* The facts share one row, and the deck's three fields another. */
+.fact-choice, .rule-choice { grid-column: span 2; }
+.card-choice { grid-column: span 1; }
 
-/* The three facts share a row. */
+/* With Lynx that takes twelve columns. */
 @media (min-width: 36.01rem) {
   .choices.has-lynx { grid-template-columns: repeat(12, minmax(0, 1fr)); }
-  .has-lynx label:has(small) { grid-column: span 4; }
-  .has-lynx label:not(.rule, :has(small)) { grid-column: span 3; }
-  .has-lynx .rule { grid-column: span 6; }
+  .has-lynx .fact-choice { grid-column: span 4; }
+  .has-lynx .card-choice { grid-column: span 3; }
+  .has-lynx .rule-choice { grid-column: span 6; }
+}
+
+/* On a phone the fields go in pairs, and one that has no partner takes a whole row. */
+@media (max-width: 36rem) {
+  .card-choice { grid-column: span 2; }
+  .fact-choice.lynx, .rule-choice { grid-column: span 4; }
 }

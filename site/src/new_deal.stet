@@ -4,7 +4,7 @@ import ./chance { Length }
 import ./dealer
 import ./deals { Card, Deck, Pairing }
 import ./facts { Fact }
-import ./knowledge { Briefing, are_different }
+import ./knowledge { Briefing, Player, are_different }
 import ./links
 import ./progress
 import ./puzzle { Setup, highest_with_lynx }
@@ -80,14 +80,14 @@ pub view NewDeal(current: Str, on.pick) {
 
 view Choices() {
   <div class="choices" class.has-lynx={@has_lynx}>
-    <FactChoice label="Hare is told the" fact={edit @hare_fact}/>
-    <FactChoice label="Fox is told the" fact={edit @fox_fact}/>
+    <FactChoice player={:hare} fact={edit @hare_fact}/>
+    <FactChoice player={:fox} fact={edit @fox_fact}/>
     if @has_lynx {
-      <FactChoice label="Lynx is told the" fact={edit @lynx_fact}/>
+      <FactChoice player={:lynx} fact={edit @lynx_fact}/>
     }
     <CardChoice label="Lowest card" cards={dealer.lowest_cards} card={edit @lowest}/>
     <CardChoice label="Highest card" cards={dealer.highest_cards(@has_lynx)} card={edit @highest}/>
-    <label class="rule">
+    <label class="rule-choice">
       "House rule"
       <select value={edit @pairing}>
         for choice in Pairing.all {
@@ -98,9 +98,9 @@ view Choices() {
   </div>
 }
 
-view FactChoice(label: Str, edit fact: Fact) {
-  <label>
-    {label}
+view FactChoice(player: Player, edit fact: Fact) {
+  <label class="fact-choice {player.name}">
+    "{player.title} is told the"
     <select value={edit @fact}>
       for choice in Fact.all { <option value={choice.name}>{choice.noun}</option> }
     </select>
@@ -109,7 +109,7 @@ view FactChoice(label: Str, edit fact: Fact) {
 }
 
 view CardChoice(label: Str, cards: [Card], edit card: Card) {
-  <label>
+  <label class="card-choice">
     {label}
     <select value={edit @card}>
       for choice in cards { <option value="{choice}">"{choice}"</option> }
