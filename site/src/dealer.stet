@@ -60,7 +60,7 @@ fn singled_out(briefing: Briefing, remaining: [Deal]) -> List<Deal> {
   found
 }
 
-// These two are all that New deal offers.
+// Between them, the next two make every table that New deal offers.
 pub fn briefings(has_lynx: Bool) -> List<Briefing> {
   lynx_facts: List<Fact?> = if has_lynx { Fact.all.map(fact => some(fact)) } else { [none] }
   var found = List<Briefing>()
